@@ -1,29 +1,85 @@
 // Who is calling, and which rows they may reach. A statement takes each table from one of these
 // functions, so a handler can't forget whose rows it's allowed.
+import json { Json }
 import keys
-import sql
+import sql { Row }
 import server/auth
-import server/http { Staff }
-import server/row_ids
+import server/db { Tx }
+import server/http { SignedIn, Staff }
+import server/row
+import server/row_ids { Id }
 import server/tables
+import server/verbs
 
 // ## Callers
 
-pub const dispatcher_rank = 1
+// In order of rank, since the library knows a role by its number.
+pub type Role = tuner | manager | dispatcher
+pub Role is Json
+pub Role is Row
 
-pub type Dispatcher = Staff<Text>
+// A migration adds this account. Its token is a setting, and every other is stored as its hash.
+pub const first_dispatcher_id = 1
 
-const first_dispatcher_id: Str = "1"
+data Account is Row { id: Int, role: Role, venue_id: Id<Venues>? }
 
 pub fn sign_in(request: http.SignInRequest, dispatcher_token: keys.Key) -> auth.SignIn<Text> {
   proof = auth.verify_key("DISPATCHER_TOKEN", request.bearer(), dispatcher_token) catch e {
     return auth.key_unavailable(e)
   }
 
-  auth.by_proof_lookup(proof, _ => :found(copy first_dispatcher_id, dispatcher_rank))
+  if proof is not none {
+    return auth.by_proof_lookup(proof, _ => :found("{first_dispatcher_id}", Int(Role.dispatcher)))
+  }
+
+  auth.by_hash(request.bearer(), hash => {
+    account = db.one<Account>("select * from {Accounts.rows()} where token_hash = {hash}")
+      else return :unknown
+    :found("{account.id}", Int(account.role))
+  })
 }
 
-// ## Tables
+pub type Dispatcher = Staff<Text>
+
+pub type Job = tuner(Int) | manager(Id<Venues>) | dispatcher
+
+// Anyone who is signed in. A tuner's job has their account's id.
+pub check Person { pub readonly job: Job }
+
+pub Person is verbs.Caller<Text> {
+  checks = []
+  fn admit(take by: SignedIn<Text>, _given: (), edit tx: Tx) -> Person {
+    Person { job: job_of(edit tx, by) }
+  }
+}
+
+fn job_of(edit tx: Tx, caller: SignedIn<Text>) -> Job {
+  id = caller.id.to_int() else panic("sign_in only gives out accounts' ids")
+  account = row.required(tx.find<Account>(Accounts.rows(), id))
+  match account.role {
+    :tuner => :tuner(account.id)
+    :manager => :manager(account.venue_id else panic("a constraint gives each manager a venue"))
+    :dispatcher => :dispatcher
+  }
+}
+
+// ## Accounts
+
+pub type Accounts {}
+
+Accounts is tables.Shared {
+  name = "account"
+  fixed = ["role", "venue_id"]
+}
+
+pub Accounts is row_ids.Table {
+  Key = Int
+  fn column() -> row_ids.Column { Accounts.whole().ids_in("id") }
+}
+
+pub fn all_accounts(_: Dispatcher) -> sql.Writable<Accounts, sql.Everyone> { Accounts.rows() }
+
+// ## Venues
 
 pub type Venues {}
 Venues is tables.Shared { name = "venue" }
@@ -34,3 +90,12 @@ pub Venues is row_ids.Table {
 }
 
 pub fn all_venues(_: Dispatcher) -> sql.Writable<Venues, sql.Everyone> { Venues.rows() }
+
+pub fn visible_venues(person: Person) -> sql.Rows<Venues> {
+  venues = Venues.rows().read_only()
+  match person.job {
+    :dispatcher => venues
+    :manager(venue_id) => venues.where("id = {venue_id}")
+    :tuner(_) => venues.where("false")
+  }
+}

@@ -11,5 +11,18 @@ pub Migrations is db.Schema {
     db.app_id("a3fe52733785d68d"),
     idempotency_sql.create_table,
     db.step("create_venue", "create table venue (id bigserial primary key, name text not null)"),
+    db.step(
+      "create_account",
+      """
+        create table account (
+          id bigserial primary key,
+          name text not null,
+          role text not null check (role in ('tuner', 'manager', 'dispatcher')),
+          venue_id bigint references venue,
+          token_hash bytea unique,
+          constraint managers_have_venues check ((role = 'manager') = (venue_id is not null)));
+        insert into account (name, role) values ('Dispatcher', 'dispatcher')
+        """,
+    ),
   ]
 }

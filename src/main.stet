@@ -9,16 +9,18 @@ import server/config
 import server/db { Db, Tx }
 import server/http
 import ./access
+import ./accounts
 import ./database
 import ./venues
 
 fn add_routes(edit router: http.Router<Text>) {
   venues.add_routes(edit router)
+  accounts.add_routes(edit router)
   router.health("/healthz", () => true)
 }
 
 // HOSTS lists the names that the server answers to, and DATABASE_URL names the database.
-fn main() {
+pub fn main() {
   system.private_file_modes()  // so that this machine's other users can't read what it saves
   host = settings.host("HOST") else "127.0.0.1"
   port = settings.port("PORT") else 8080
@@ -28,7 +30,7 @@ fn main() {
     fail config.invalid("DISPATCHER_TOKEN", "it's under 16 bytes, so it could be guessed")
   }
 
-  http_config = http.Config { max_body: 65_536, staff_role: access.dispatcher_rank }
+  http_config = http.Config { max_body: 65_536, staff_role: Int(access.Role.dispatcher) }
 
   // Check the settings first, since a migration can't be undone.
   http_config.validate(host)

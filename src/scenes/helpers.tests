@@ -1,0 +1,53 @@
+// Helpers for tests that run the real server beside an empty database, on a simulated network and
+// clock. The clock starts on Monday 2027-03-01, just after 09:00 UTC.
+import json
+import keys { FakeKeys }
+import server/db { Schema }
+import server/scenarios { Reply, TestClient, as_user }
+import server/test_db
+import /src/database
+import /src/main
+
+const dispatcher_token: Str = "the dispatcher's token for tests"
+
+// The test database accepts any client, so its password is empty.
+pub fn fake_keys() -> FakeKeys {
+  FakeKeys.with_keys([("DATABASE_URL", "".bytes), ("DISPATCHER_TOKEN", dispatcher_token.bytes)])
+}
+
+pub fn with_server(scene: fn()) { test_db.run(main.main, database.Migrations.steps, scene) }
+
+// The code of a 409.
+pub fn refusal(reply: Reply) -> Text {
+  expect reply.status() == 409
+  reply.text_at("code")
+}
+
+pub fn with_token(name: Str, token: Str) -> TestClient {
+  as_user(name).with_header("authorization", "Bearer {token}")
+}
+
+pub fn dispatcher() -> TestClient { with_token("dispatcher", dispatcher_token) }
+
+pub fn named(name: Str) -> Text { json.object().put("name", name).finish() }
+
+pub fn add_venue(name: Str) -> Int { dispatcher().post("/venues", named(name)).int_at("id") }
+
+pub data User { id: Int, client: TestClient }
+
+fn add_user(name: Str, account: Str) -> User {
+  id = dispatcher().post("/accounts", account).int_at("id")
+  token = dispatcher().post("/accounts/{id}/token", "").text_at("token")
+  User { id, client: with_token(name, token) }
+}
+
+pub fn add_tuner(name: Str) -> User {
+  add_user(name, json.object().put("name", name).put("role", "tuner").finish())
+}
+
+pub fn add_manager(name: Str, venue: Int) -> User {
+  add_user(
+    name,
+    json.object().put("name", name).put("role", "manager").put("venue_id", venue).finish(),
+  )
+}
