@@ -99,3 +99,53 @@ pub fn visible_venues(person: Person) -> sql.Rows<Venues> {
     :tuner(_) => venues.where("false")
   }
 }
+
+// ## Rooms
+
+pub type Rooms {}
+
+Rooms is tables.Shared {
+  name = "room"
+  fixed = ["venue_id"]
+}
+
+pub Rooms is row_ids.Table {
+  Key = Int
+  fn column() -> row_ids.Column { Rooms.whole().ids_in("id") }
+}
+
+pub fn all_rooms(_: Dispatcher) -> sql.Writable<Rooms, sql.Everyone> { Rooms.rows() }
+
+pub fn visible_rooms(person: Person) -> sql.Rows<Rooms> {
+  rooms = Rooms.rows().read_only()
+  match person.job {
+    :dispatcher => rooms
+    :manager(venue_id) => rooms.where("venue_id = {venue_id}")
+    :tuner(_) => rooms.where("false")
+  }
+}
+
+// ## Pianos
+
+pub type Pianos {}
+
+Pianos is tables.Shared {
+  name = "piano"
+  fixed = ["venue_id", "room_id", "class"]
+}
+
+pub Pianos is row_ids.Table {
+  Key = Int
+  fn column() -> row_ids.Column { Pianos.whole().ids_in("id") }
+}
+
+pub fn all_pianos(_: Dispatcher) -> sql.Writable<Pianos, sql.Everyone> { Pianos.rows() }
+
+pub fn visible_pianos(person: Person) -> sql.Rows<Pianos> {
+  pianos = Pianos.rows().read_only()
+  match person.job {
+    :dispatcher => pianos
+    :manager(venue_id) => pianos.where("venue_id = {venue_id}")
+    :tuner(_) => pianos.where("false")
+  }
+}

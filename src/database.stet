@@ -24,5 +24,23 @@ pub Migrations is db.Schema {
         insert into account (name, role) values ('Dispatcher', 'dispatcher')
         """,
     ),
+    db.step(
+      "create_room_and_piano",
+      """
+        create table room (
+          id bigserial primary key,
+          venue_id bigint not null references venue,
+          name text not null,
+          unique (venue_id, id));
+        create table piano (
+          id bigserial primary key,
+          venue_id bigint not null,
+          room_id bigint not null,
+          name text not null,
+          class text not null check (class in ('ordinary', 'concert')),
+          foreign key (venue_id, room_id) references room (venue_id, id),
+          unique (venue_id, id, room_id, class))
+        """,
+    ),
   ]
 }

@@ -11,11 +11,13 @@ import server/http
 import ./access
 import ./accounts
 import ./database
+import ./pianos
 import ./venues
 
 fn add_routes(edit router: http.Router<Text>) {
   venues.add_routes(edit router)
   accounts.add_routes(edit router)
+  pianos.add_routes(edit router)
   router.health("/healthz", () => true)
 }
 

@@ -7,6 +7,7 @@ import server/scenarios { Reply, TestClient, as_user }
 import server/test_db
 import /src/database
 import /src/main
+import /src/tuning { Class }
 
 const dispatcher_token: Str = "the dispatcher's token for tests"
 
@@ -50,4 +51,14 @@ pub fn add_manager(name: Str, venue: Int) -> User {
     name,
     json.object().put("name", name).put("role", "manager").put("venue_id", venue).finish(),
   )
+}
+
+pub fn add_room(venue: Int, name: Str) -> Int {
+  room = json.object().put("venue_id", venue).put("name", name)
+  dispatcher().post("/rooms", room.finish()).int_at("id")
+}
+
+pub fn add_piano(room: Int, name: Str, class: Class) -> Int {
+  piano = json.object().put("room_id", room).put("name", name).put("class", class)
+  dispatcher().post("/pianos", piano.finish()).int_at("id")
 }
