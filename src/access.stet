@@ -1,5 +1,6 @@
 // Who is calling, and which rows they may reach. A statement takes each table from one of these
 // functions, so a handler can't forget whose rows it's allowed.
+import error
 import json { Json }
 import keys
 import sql { Row }
@@ -147,5 +148,30 @@ pub fn visible_pianos(person: Person) -> sql.Rows<Pianos> {
     :dispatcher => pianos
     :manager(venue_id) => pianos.where("venue_id = {venue_id}")
     :tuner(_) => pianos.where("false")
+  }
+}
+
+// ## Contracts
+
+pub type Contracts {}
+
+Contracts is tables.Shared {
+  name = "contract"
+  fixed = ["venue_id", "starts_on", "ends_on"]
+}
+
+pub Contracts is row_ids.Table {
+  Key = Int
+  fn column() -> row_ids.Column { Contracts.whole().ids_in("id") }
+}
+
+pub fn all_contracts(_: Dispatcher) -> sql.Writable<Contracts, sql.Everyone> { Contracts.rows() }
+
+pub fn visible_contracts(person: Person) -> sql.Rows<Contracts> {
+  contracts = Contracts.rows().read_only()
+  match person.job {
+    :dispatcher => contracts
+    :manager(venue_id) => contracts.where("venue_id = {venue_id}")
+    :tuner(_) => fail error.forbidden()
   }
 }

@@ -42,5 +42,22 @@ pub Migrations is db.Schema {
           unique (venue_id, id, room_id, class))
         """,
     ),
+    // An exclusion constraint here compares ids as ranges of one, which needs no extension.
+    db.step(
+      "create_contract",
+      """
+        create table contract (
+          id bigserial primary key,
+          venue_id bigint not null references venue,
+          starts_on date not null,
+          ends_on date not null check (ends_on > starts_on),
+          ordinary_tunings bigint not null check (ordinary_tunings >= 0),
+          concert_tunings bigint not null check (concert_tunings >= 0),
+          unique (venue_id, id),
+          constraint one_contract_at_a_time exclude using gist (
+            int8range(venue_id, venue_id, '[]') with &&,
+            daterange(starts_on, ends_on, '[]') with &&))
+        """,
+    ),
   ]
 }

@@ -10,6 +10,7 @@ import server/db { Db, Tx }
 import server/http
 import ./access
 import ./accounts
+import ./contracts
 import ./database
 import ./pianos
 import ./venues
@@ -18,6 +19,7 @@ fn add_routes(edit router: http.Router<Text>) {
   venues.add_routes(edit router)
   accounts.add_routes(edit router)
   pianos.add_routes(edit router)
+  contracts.add_routes(edit router)
   router.health("/healthz", () => true)
 }
 

@@ -62,3 +62,16 @@ pub fn add_piano(room: Int, name: Str, class: Class) -> Int {
   piano = json.object().put("room_id", room).put("name", name).put("class", class)
   dispatcher().post("/pianos", piano.finish()).int_at("id")
 }
+
+pub fn contract_terms(venue: Int, starts_on: Str, ordinary: Int, concert: Int) -> Text {
+  json.object()
+    .put("venue_id", venue)
+    .put("starts_on", starts_on)
+    .put("ordinary_tunings", ordinary)
+    .put("concert_tunings", concert)
+    .finish()
+}
+
+pub fn add_contract(venue: Int, starts_on: Str, ordinary: Int, concert: Int) -> Reply {
+  dispatcher().post("/contracts", contract_terms(venue, starts_on, ordinary, concert))
+}

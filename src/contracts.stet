@@ -1,0 +1,69 @@
+// Venues' annual contracts, each of which allows so many tunings for each class of piano.
+import error
+import json { Json }
+import sql { Row }
+import time { Date }
+import server/db { Page, Tx }
+import server/http { Created }
+import server/row_ids { Id }
+import server/verbs { Verbs }
+import ./access { Contracts, Dispatcher, Person, Venues }
+import ./inputs { AtVenue, Paging }
+import ./venues { Venue }
+
+pub fn add_routes(edit router: http.Router<Text>) {
+  router.query("GET /contracts", list_contracts)
+  router.change("POST /contracts", add_contract)
+  router.change("DELETE /contracts/:id", remove_contract)
+}
+
+// It's in force on both `starts_on` and `ends_on`.
+pub data Contract is Json, Row {
+  id: Id<Contracts>,
+  venue_id: Id<Venues>,
+  starts_on: Date,
+  ends_on: Date,
+  ordinary_tunings: Size,
+  concert_tunings: Size,
+}
+
+fn list_contracts(person: Person, edit tx: Tx, filter: AtVenue, paging: Paging) -> Page<Contract> {
+  var contracts = access.visible_contracts(person)
+  if filter.venue_id is some(id) { contracts = contracts.where("venue_id = {id}") }
+  tx.page<Contract>(contracts, "id", paging.page())
+}
+
+// Postgres has no year 0, and a Date has no year 10000.
+type FirstDay = Date where 1 <= it.year <= 9998, "must be in the years 1 to 9998"
+
+// The day before the anniversary. That of February 29 is March 1.
+fn last_day(first: FirstDay) -> Date {
+  next_year = Date.of(first.year + 1, first.month, first.day)
+  anniversary = next_year else Date { year: first.year + 1, month: 3, day: 1 }
+  anniversary.plus_days(-1) else panic("an anniversary isn't the calendar's first day")
+}
+
+data NewContract is Json {
+  venue_id: Id<Venues>,
+  starts_on: FirstDay,
+  ordinary_tunings: Size,
+  concert_tunings: Size,
+}
+
+fn add_contract(dispatcher: Dispatcher, edit tx: Tx, new: NewContract) -> Created<Contract> {
+  venue = error.found(tx.find<Venue>(access.all_venues(dispatcher), new.venue_id))
+  added = tx.execute_one<Contract>("""
+    insert into {access.all_contracts(dispatcher)}
+      (venue_id, starts_on, ends_on, ordinary_tunings, concert_tunings)
+    values ({venue.id}, {new.starts_on}, {last_day(new.starts_on)}, {new.ordinary_tunings},
+      {new.concert_tunings})
+    on conflict do nothing returning *
+    """)
+    else fail error.conflict("The venue has a contract in that year.", code: "contract_overlaps")
+  Created(added)
+}
+
+// This is for a contract that was entered by mistake.
+fn remove_contract(dispatcher: Dispatcher, edit tx: Tx, id: Id<Contracts>) {
+  tx.must_change("delete from {access.all_contracts(dispatcher)} where id = {id}")
+}
