@@ -54,6 +54,18 @@ pub Person is verbs.Caller<Text> {
   }
 }
 
+pub check Manager { pub readonly venue_id: Id<Venues> }
+
+pub Manager is verbs.Caller<Text> {
+  checks = ["manager"]
+  fn admit(take by: SignedIn<Text>, _given: (), edit tx: Tx) -> Manager {
+    :manager(venue_id) = job_of(edit tx, by) else fail error.forbidden()
+    Manager { venue_id }
+  }
+}
+
+pub fn Manager.person(self) -> Person { Person { job: :manager(@venue_id) } }
+
 fn job_of(edit tx: Tx, caller: SignedIn<Text>) -> Job {
   id = caller.id.to_int() else panic("sign_in only gives out accounts' ids")
   account = row.required(tx.find<Account>(Accounts.rows(), id))
@@ -172,6 +184,28 @@ pub fn visible_contracts(person: Person) -> sql.Rows<Contracts> {
   match person.job {
     :dispatcher => contracts
     :manager(venue_id) => contracts.where("venue_id = {venue_id}")
+    :tuner(_) => fail error.forbidden()
+  }
+}
+
+// ## Quiet windows
+
+pub type QuietWindows {}
+
+QuietWindows is tables.Shared {
+  name = "quiet_window"
+  fixed = ["venue_id", "room_id"]
+}
+
+pub fn own_windows(manager: Manager) -> sql.Writable<QuietWindows, sql.Everyone> {
+  QuietWindows.rows().restrict_to("venue_id = {manager.venue_id}")
+}
+
+pub fn visible_windows(person: Person) -> sql.Rows<QuietWindows> {
+  windows = QuietWindows.rows().read_only()
+  match person.job {
+    :dispatcher => windows
+    :manager(venue_id) => windows.where("venue_id = {venue_id}")
     :tuner(_) => fail error.forbidden()
   }
 }

@@ -59,5 +59,19 @@ pub Migrations is db.Schema {
             daterange(starts_on, ends_on, '[]') with &&))
         """,
     ),
+    db.step(
+      "create_quiet_window",
+      """
+        create table quiet_window (
+          id bigserial primary key,
+          venue_id bigint not null,
+          room_id bigint not null,
+          starts_at timestamptz not null,
+          ends_at timestamptz not null check (ends_at > starts_at),
+          foreign key (venue_id, room_id) references room (venue_id, id));
+        create index window_by_room on quiet_window (room_id, ends_at);
+        create index window_by_venue on quiet_window (venue_id, starts_at, id)
+        """,
+    ),
   ]
 }

@@ -1,4 +1,5 @@
 // Parts of a request that several routes read.
+import time
 import server/http
 import server/owned
 import server/row_ids { Id }
@@ -7,6 +8,9 @@ import ./access { Venues }
 pub type Name = Text
   where not it.is_blank() and it.char_count() <= 200,
     "must have 1 to 200 characters, and not be blank"
+
+// These years leave room for any time zone, and for the length of a visit.
+pub type Time = Moment where 1 <= time.date(it).year <= 9998, "must be in the years 1 to 9998"
 
 // A list's `after` and `limit`, from the query string.
 pub type Paging = owned.Wanted<100>

@@ -13,6 +13,7 @@ import ./accounts
 import ./contracts
 import ./database
 import ./pianos
+import ./quiet_windows
 import ./venues
 
 fn add_routes(edit router: http.Router<Text>) {
@@ -20,6 +21,7 @@ fn add_routes(edit router: http.Router<Text>) {
   accounts.add_routes(edit router)
   pianos.add_routes(edit router)
   contracts.add_routes(edit router)
+  quiet_windows.add_routes(edit router)
   router.health("/healthz", () => true)
 }
 

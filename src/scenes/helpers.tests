@@ -75,3 +75,11 @@ pub fn contract_terms(venue: Int, starts_on: Str, ordinary: Int, concert: Int) -
 pub fn add_contract(venue: Int, starts_on: Str, ordinary: Int, concert: Int) -> Reply {
   dispatcher().post("/contracts", contract_terms(venue, starts_on, ordinary, concert))
 }
+
+// A time in March 2027, in UTC.
+pub fn march(day: Int, clock: Str) -> Text { "2027-03-{day.zero_pad(2)}T{clock}:00Z" }
+
+pub fn promise(manager: TestClient, room: Int, from: Str, until: Str) -> Reply {
+  window = json.object().put("room_id", room).put("starts_at", from).put("ends_at", until)
+  manager.post("/quiet-windows", window.finish())
+}

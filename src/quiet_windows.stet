@@ -1,0 +1,51 @@
+// Quiet windows: the periods in which a venue has promised that a room will be silent.
+import error
+import json { Json }
+import sql { Row }
+import server/db { Page, Tx }
+import server/http { Created }
+import server/row
+import server/row_ids { Id }
+import server/verbs { Verbs }
+import ./access { Manager, Person, Rooms }
+import ./inputs { Paging, Time }
+import ./pianos { Room }
+
+pub fn add_routes(edit router: http.Router<Text>) {
+  router.query("GET /quiet-windows", list_windows)
+  router.change("POST /quiet-windows", promise_window)
+  router.change("DELETE /quiet-windows/:id", withdraw_window)
+}
+
+pub data QuietWindow is Json, Row {
+  id: Int,
+  room_id: Id<Rooms>,
+  starts_at: Moment,
+  ends_at: Moment,
+}
+
+data InRoom is http.Query { room_id: Id<Rooms>? = none }
+
+fn list_windows(person: Person, edit tx: Tx, filter: InRoom, paging: Paging) -> Page<QuietWindow> {
+  var windows = access.visible_windows(person)
+  if filter.room_id is some(id) { windows = windows.where("room_id = {id}") }
+  tx.page<QuietWindow>(windows, "starts_at, id", paging.page())
+}
+
+data NewWindow is Json { room_id: Id<Rooms>, starts_at: Time, ends_at: Time }
+
+fn promise_window(manager: Manager, edit tx: Tx, new: NewWindow) -> Created<QuietWindow> {
+  if new.ends_at <= new.starts_at {
+    fail error.bad_request("A window has to end after it starts.")
+  }
+
+  room = error.found(tx.find<Room>(access.visible_rooms(manager.person()), new.room_id))
+  Created(row.required(tx.execute_one<QuietWindow>("""
+    insert into {access.own_windows(manager)} (venue_id, room_id, starts_at, ends_at)
+    values ({room.venue_id}, {room.id}, {new.starts_at}, {new.ends_at}) returning *
+    """)))
+}
+
+fn withdraw_window(manager: Manager, edit tx: Tx, id: Int) {
+  tx.must_change("delete from {access.own_windows(manager)} where id = {id}")
+}
