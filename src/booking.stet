@@ -1,0 +1,148 @@
+// Decides whether a tuning may be booked, and which contract pays for it. Nothing here reads the
+// database or the clock.
+import sql { Row }
+import time { Date }
+import server/row_ids { Id }
+import ./access { Contracts, Pianos }
+import ./inputs { Time }
+import ./tuning { Class }
+
+// It includes its start and not its end, so one visit may begin as another ends.
+pub data Period is Row { starts_at: Moment, ends_at: Moment }
+
+// One contract's tunings, and how many of them are drawn by visits that aren't canceled.
+pub data Allowance is Row {
+  contract_id: Id<Contracts>,
+  starts_on: Date,
+  ends_on: Date,
+  ordinary_tunings: Size,
+  ordinary_used: Size,
+  concert_tunings: Size,
+  concert_used: Size,
+}
+
+pub fn Allowance.left(self, class: Class) -> Int {
+  match class {
+    :ordinary => @ordinary_tunings - @ordinary_used
+    :concert => @concert_tunings - @concert_used
+  }
+}
+
+// `day` is the local date on which it starts.
+pub data Request { piano_id: Id<Pianos>, class: Class, starts_at: Time, day: Date }
+
+pub fn Request.period(self) -> Period {
+  Period { starts_at: @starts_at, ends_at: @starts_at + @class.visit_length }
+}
+
+// The venue's contracts, and the quiet windows and other visits of the piano's room.
+pub data Diary { allowances: List<Allowance>, quiet: List<Period>, taken: List<Period> }
+
+pub table Refusal | message: Literal {
+  in_the_past     | "That time has passed."
+  no_contract     | "The venue has no contract in force on that date."
+  allowance_spent | "The contract has no tunings left for that class of piano."
+  not_quiet       | "The whole visit has to fit inside one of the room's quiet windows."
+  room_taken      | "Another tuning is booked in that room then."
+}
+
+// Only `decide` makes one.
+pub type Booking {
+  pub readonly request: Request,
+  pub readonly period: Period,
+  pub readonly contract_id: Id<Contracts>,
+}
+
+pub fn decide(request: Request, diary: Diary, now: Moment) -> Booking fails Refusal {
+  spec minutes = if request.class == :concert { 120 } else { 90 }
+  spec from = request.starts_at.micros()
+  spec until = from + minutes * 60_000_000
+  spec is_silent = any window in diary.quiet {
+    window.starts_at.micros() <= from and until <= window.ends_at.micros()
+  }
+
+  spec is_free = every other in diary.taken {
+    other.ends_at.micros() <= from or until <= other.starts_at.micros()
+  }
+
+  // What's booked is what was asked for, at its full length.
+  claim if succeeds {
+    result.request == request
+      and result.period.starts_at.micros() == from
+      and result.period.ends_at.micros() == until
+  }
+
+  // It draws on a contract that's in force on its date, and has a tuning of its class to spare.
+  claim if succeeds {
+    any allowance in diary.allowances {
+      allowance.contract_id == result.contract_id
+        and is_in_force(allowance, request.day)
+        and has_spare(allowance, request.class)
+    }
+  }
+
+  claim if succeeds and request.class == :concert { is_silent }
+  claim if succeeds { is_free and now <= request.starts_at }
+
+  // Nothing else is refused.
+  claim if now <= request.starts_at
+      and is_free
+      and (is_silent or request.class == :ordinary)
+      and (any allowance in diary.allowances { is_in_force(allowance, request.day) })
+      and (every allowance in diary.allowances {
+        if is_in_force(allowance, request.day) { has_spare(allowance, request.class) }
+      }) {
+    succeeds
+  }
+
+  if request.starts_at < now { fail Refusal.in_the_past }
+
+  allowance = diary.allowances.first_where(year => year.starts_on <= request.day <= year.ends_on)
+    else fail Refusal.no_contract
+  if allowance.left(request.class) <= 0 { fail Refusal.allowance_spent }
+
+  period = request.period()
+  if request.class == :concert and not diary.quiet.any(window => window.contains(period)) {
+    fail Refusal.not_quiet
+  }
+
+  if diary.taken.any(other => other.overlaps(period)) { fail Refusal.room_taken }
+
+  Booking { request, period, contract_id: allowance.contract_id }
+}
+
+fn Period.contains(self, inner: Period) -> Bool {
+  @starts_at <= inner.starts_at and inner.ends_at <= @ends_at
+}
+
+fn Period.overlaps(self, other: Period) -> Bool {
+  @starts_at < other.ends_at and other.starts_at < @ends_at
+}
+
+spec fn is_in_force(allowance: Allowance, day: Date) -> Bool {
+  not day < allowance.starts_on and not day > allowance.ends_on
+}
+
+spec fn has_spare(allowance: Allowance, class: Class) -> Bool {
+  if class == :concert {
+    allowance.concert_used + 1 <= allowance.concert_tunings
+  } else {
+    allowance.ordinary_used + 1 <= allowance.ordinary_tunings
+  }
+}
+
+// The harm to a concert tuning: there's no moment of it when the room may be noisy, whether from
+// the venue or from another tuner.
+pub proof fn concert_tuning_is_never_disturbed(
+  request: Request,
+  diary: Diary,
+  now: Moment,
+  at: Moment,
+) {
+  require request.class == :concert
+  claim if (some(decide(request, diary, now)) catch _ { none }) is some(booking)
+      and booking.period.starts_at <= at < booking.period.ends_at {
+    (any window in diary.quiet { window.starts_at <= at < window.ends_at })
+      and (every other in diary.taken { not other.starts_at <= at < other.ends_at })
+  }
+}
