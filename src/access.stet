@@ -209,3 +209,27 @@ pub fn visible_windows(person: Person) -> sql.Rows<QuietWindows> {
     :tuner(_) => fail error.forbidden()
   }
 }
+
+// ## Visits
+
+pub type Visits {}
+
+Visits is tables.Shared {
+  name = "visit"
+  fixed = ["venue_id", "room_id", "piano_id", "class", "contract_id", "day", "starts_at", "ends_at"]
+}
+
+pub fn all_visits(_: Dispatcher) -> sql.Rows<Visits> { Visits.rows().read_only() }
+
+pub fn own_visits(manager: Manager) -> sql.Writable<Visits, sql.Everyone> {
+  Visits.rows().restrict_to("venue_id = {manager.venue_id}")
+}
+
+pub fn visible_visits(person: Person) -> sql.Rows<Visits> {
+  visits = Visits.rows().read_only()
+  match person.job {
+    :dispatcher => visits
+    :manager(venue_id) => visits.where("venue_id = {venue_id}")
+    :tuner(_) => visits.where("false")
+  }
+}

@@ -1,32 +1,16 @@
 // Decides whether a tuning may be booked, and which contract pays for it. Nothing here reads the
 // database or the clock.
+import error
 import sql { Row }
 import time { Date }
 import server/row_ids { Id }
 import ./access { Contracts, Pianos }
+import ./contracts { Contract }
 import ./inputs { Time }
 import ./tuning { Class }
 
 // It includes its start and not its end, so one visit may begin as another ends.
 pub data Period is Row { starts_at: Moment, ends_at: Moment }
-
-// One contract's tunings, and how many of them are drawn by visits that aren't canceled.
-pub data Allowance is Row {
-  contract_id: Id<Contracts>,
-  starts_on: Date,
-  ends_on: Date,
-  ordinary_tunings: Size,
-  ordinary_used: Size,
-  concert_tunings: Size,
-  concert_used: Size,
-}
-
-pub fn Allowance.left(self, class: Class) -> Int {
-  match class {
-    :ordinary => @ordinary_tunings - @ordinary_used
-    :concert => @concert_tunings - @concert_used
-  }
-}
 
 // `day` is the local date on which it starts.
 pub data Request { piano_id: Id<Pianos>, class: Class, starts_at: Time, day: Date }
@@ -36,9 +20,9 @@ pub fn Request.period(self) -> Period {
 }
 
 // The venue's contracts, and the quiet windows and other visits of the piano's room.
-pub data Diary { allowances: List<Allowance>, quiet: List<Period>, taken: List<Period> }
+pub data Diary { contracts: List<Contract>, quiet: List<Period>, taken: List<Period> }
 
-pub table Refusal | message: Literal {
+pub table Refusal | message: error.Sentence {
   in_the_past     | "That time has passed."
   no_contract     | "The venue has no contract in force on that date."
   allowance_spent | "The contract has no tunings left for that class of piano."
@@ -74,10 +58,10 @@ pub fn decide(request: Request, diary: Diary, now: Moment) -> Booking fails Refu
 
   // It draws on a contract that's in force on its date, and has a tuning of its class to spare.
   claim if succeeds {
-    any allowance in diary.allowances {
-      allowance.contract_id == result.contract_id
-        and is_in_force(allowance, request.day)
-        and has_spare(allowance, request.class)
+    any contract in diary.contracts {
+      contract.id == result.contract_id
+        and is_in_force(contract, request.day)
+        and has_spare(contract, request.class)
     }
   }
 
@@ -88,18 +72,18 @@ pub fn decide(request: Request, diary: Diary, now: Moment) -> Booking fails Refu
   claim if now <= request.starts_at
       and is_free
       and (is_silent or request.class == :ordinary)
-      and (any allowance in diary.allowances { is_in_force(allowance, request.day) })
-      and (every allowance in diary.allowances {
-        if is_in_force(allowance, request.day) { has_spare(allowance, request.class) }
+      and (any contract in diary.contracts { is_in_force(contract, request.day) })
+      and (every contract in diary.contracts {
+        if is_in_force(contract, request.day) { has_spare(contract, request.class) }
       }) {
     succeeds
   }
 
   if request.starts_at < now { fail Refusal.in_the_past }
 
-  allowance = diary.allowances.first_where(year => year.starts_on <= request.day <= year.ends_on)
+  contract = diary.contracts.first_where(year => year.starts_on <= request.day <= year.ends_on)
     else fail Refusal.no_contract
-  if allowance.left(request.class) <= 0 { fail Refusal.allowance_spent }
+  if contract.left(request.class) <= 0 { fail Refusal.allowance_spent }
 
   period = request.period()
   if request.class == :concert and not diary.quiet.any(window => window.contains(period)) {
@@ -108,7 +92,7 @@ pub fn decide(request: Request, diary: Diary, now: Moment) -> Booking fails Refu
 
   if diary.taken.any(other => other.overlaps(period)) { fail Refusal.room_taken }
 
-  Booking { request, period, contract_id: allowance.contract_id }
+  Booking { request, period, contract_id: contract.id }
 }
 
 fn Period.contains(self, inner: Period) -> Bool {
@@ -119,15 +103,15 @@ fn Period.overlaps(self, other: Period) -> Bool {
   @starts_at < other.ends_at and other.starts_at < @ends_at
 }
 
-spec fn is_in_force(allowance: Allowance, day: Date) -> Bool {
-  not day < allowance.starts_on and not day > allowance.ends_on
+spec fn is_in_force(contract: Contract, day: Date) -> Bool {
+  not day < contract.starts_on and not day > contract.ends_on
 }
 
-spec fn has_spare(allowance: Allowance, class: Class) -> Bool {
+spec fn has_spare(contract: Contract, class: Class) -> Bool {
   if class == :concert {
-    allowance.concert_used + 1 <= allowance.concert_tunings
+    contract.concert_used + 1 <= contract.concert_tunings
   } else {
-    allowance.ordinary_used + 1 <= allowance.ordinary_tunings
+    contract.ordinary_used + 1 <= contract.ordinary_tunings
   }
 }
 

@@ -10,9 +10,10 @@ fn at_ten(class: Class) -> Request {
   Request { piano_id: Id<Pianos>(1), class, starts_at: at("10:00"), day: date("2027-03-02") }
 }
 
-fn contract(id: Int, starts_on: Str, ends_on: Str) -> Allowance {
-  Allowance {
-    contract_id: Id<Contracts>(id),
+fn contract(id: Int, starts_on: Str, ends_on: Str) -> Contract {
+  Contract {
+    id: Id<Contracts>(id),
+    venue_id: Id<access.Venues>(1),
     starts_on: date(starts_on),
     ends_on: date(ends_on),
     ordinary_tunings: 2,
@@ -22,10 +23,10 @@ fn contract(id: Int, starts_on: Str, ends_on: Str) -> Allowance {
   }
 }
 
-fn this_year() -> Allowance { contract(1, "2027-01-01", "2027-12-31") }
+fn this_year() -> Contract { contract(1, "2027-01-01", "2027-12-31") }
 
 fn open_diary() -> Diary {
-  Diary { allowances: [this_year()], quiet: [between("08:00", "18:00")], taken: [] }
+  Diary { contracts: [this_year()], quiet: [between("08:00", "18:00")], taken: [] }
 }
 
 fn refusal(class: Class, diary: Diary, now: Moment = at("07:00")) -> Refusal? {
@@ -34,29 +35,26 @@ fn refusal(class: Class, diary: Diary, now: Moment = at("07:00")) -> Refusal? {
 }
 
 test "a contract pays on its first and last days, in whatever order they're listed" {
-  allowances = each(
+  contracts = each(
     [contract(1, "2027-03-03", "2028-03-02"), contract(2, "2026-03-03", "2027-03-02")],
     [contract(1, "2026-03-02", "2027-03-01"), contract(2, "2027-03-02", "2028-03-01")],
   )
-  diary = Diary { ..open_diary(), allowances: copy allowances }
+  diary = Diary { ..open_diary(), contracts: copy contracts }
   expect decide(at_ten(:ordinary), diary, at("07:00")).contract_id.value == 2
-  expect refusal(:ordinary, Diary { ..diary, allowances: [allowances[0]] }) == :no_contract
+  expect refusal(:ordinary, Diary { ..diary, contracts: [contracts[0]] }) == :no_contract
 }
 
-expect refusal(:ordinary, Diary { allowances: [], quiet: [], taken: [] }) == :no_contract
+expect refusal(:ordinary, Diary { contracts: [], quiet: [], taken: [] }) == :no_contract
 expect refusal(:ordinary, open_diary(), now: at("10:00")) is none
 expect refusal(:ordinary, open_diary(), now: at("10:01")) == :in_the_past
 
 test "one class can't borrow the other's tunings" {
-  no_ordinary = Diary {
-    ..open_diary(),
-    allowances: [Allowance { ..this_year(), ordinary_used: 2 }],
-  }
+  no_ordinary = Diary { ..open_diary(), contracts: [Contract { ..this_year(), ordinary_used: 2 }] }
 
   expect refusal(:ordinary, no_ordinary) == :allowance_spent
   expect refusal(:concert, no_ordinary) is none
 
-  no_concert = Diary { ..open_diary(), allowances: [Allowance { ..this_year(), concert_used: 1 }] }
+  no_concert = Diary { ..open_diary(), contracts: [Contract { ..this_year(), concert_used: 1 }] }
   expect refusal(:concert, no_concert) == :allowance_spent
   expect refusal(:ordinary, no_concert) is none
 }

@@ -9,6 +9,7 @@ import server/row_ids { Id }
 import server/verbs { Verbs }
 import ./access { Contracts, Dispatcher, Person, Venues }
 import ./inputs { AtVenue, Paging }
+import ./tuning { Class }
 import ./venues { Venue }
 
 pub fn add_routes(edit router: http.Router<Text>) {
@@ -17,18 +18,38 @@ pub fn add_routes(edit router: http.Router<Text>) {
   router.change("DELETE /contracts/:id", remove_contract)
 }
 
-// It's in force on both `starts_on` and `ends_on`.
+// It's in force on both `starts_on` and `ends_on`. Each visit that isn't canceled uses a tuning.
 pub data Contract is Json, Row {
   id: Id<Contracts>,
   venue_id: Id<Venues>,
   starts_on: Date,
   ends_on: Date,
   ordinary_tunings: Size,
+  ordinary_used: Size,
   concert_tunings: Size,
+  concert_used: Size,
+}
+
+pub fn Contract.left(self, class: Class) -> Int {
+  match class {
+    :ordinary => @ordinary_tunings - @ordinary_used
+    :concert => @concert_tunings - @concert_used
+  }
+}
+
+// The contracts that `person` may see, with the tunings that each has used.
+pub fn with_use(person: Person) -> sql.Rows<Contract> {
+  """
+    select contract.*, used.* from {access.visible_contracts(person)}, lateral (
+      select count(*) filter (where class = 'ordinary') as ordinary_used,
+        count(*) filter (where class = 'concert') as concert_used
+      from {access.visible_visits(person)}
+      where visit.contract_id = contract.id and visit.status <> 'canceled') used
+    """
 }
 
 fn list_contracts(person: Person, edit tx: Tx, filter: AtVenue, paging: Paging) -> Page<Contract> {
-  var contracts = access.visible_contracts(person)
+  var contracts = with_use(person)
   if filter.venue_id is some(id) { contracts = contracts.where("venue_id = {id}") }
   tx.page<Contract>(contracts, "id", paging.page())
 }
@@ -57,7 +78,7 @@ fn add_contract(dispatcher: Dispatcher, edit tx: Tx, new: NewContract) -> Create
       (venue_id, starts_on, ends_on, ordinary_tunings, concert_tunings)
     values ({venue.id}, {new.starts_on}, {last_day(new.starts_on)}, {new.ordinary_tunings},
       {new.concert_tunings})
-    on conflict do nothing returning *
+    on conflict do nothing returning *, 0 as ordinary_used, 0 as concert_used
     """)
     else fail error.conflict("The venue has a contract in that year.", code: "contract_overlaps")
   Created(added)
@@ -65,5 +86,10 @@ fn add_contract(dispatcher: Dispatcher, edit tx: Tx, new: NewContract) -> Create
 
 // This is for a contract that was entered by mistake.
 fn remove_contract(dispatcher: Dispatcher, edit tx: Tx, id: Id<Contracts>) {
+  visits = access.all_visits(dispatcher)
+  if tx.one<Int>("select id from {visits} where contract_id = {id} limit 1") is not none {
+    fail error.conflict("Visits have been booked under that contract.", code: "has_visits")
+  }
+
   tx.must_change("delete from {access.all_contracts(dispatcher)} where id = {id}")
 }

@@ -73,5 +73,29 @@ pub Migrations is db.Schema {
         create index window_by_venue on quiet_window (venue_id, starts_at, id)
         """,
     ),
+    db.step(
+      "create_visit",
+      """
+        create table visit (
+          id bigserial primary key,
+          venue_id bigint not null,
+          room_id bigint not null,
+          piano_id bigint not null,
+          class text not null,
+          contract_id bigint not null,
+          day date not null,
+          starts_at timestamptz not null,
+          ends_at timestamptz not null check (ends_at > starts_at),
+          status text not null default 'requested',
+          foreign key (venue_id, piano_id, room_id, class)
+            references piano (venue_id, id, room_id, class),
+          foreign key (venue_id, contract_id) references contract (venue_id, id));
+        create index visit_by_time on visit (starts_at, id);
+        create index visit_by_venue on visit (venue_id, starts_at, id);
+        create index visit_by_room on visit (room_id, ends_at);
+        create index visit_by_piano on visit (piano_id, contract_id);
+        create index visit_by_contract on visit (contract_id, class)
+        """,
+    ),
   ]
 }

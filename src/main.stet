@@ -10,11 +10,13 @@ import server/db { Db, Tx }
 import server/http
 import ./access
 import ./accounts
+import ./calendar
 import ./contracts
 import ./database
 import ./pianos
 import ./quiet_windows
 import ./venues
+import ./visits
 
 fn add_routes(edit router: http.Router<Text>) {
   venues.add_routes(edit router)
@@ -22,6 +24,7 @@ fn add_routes(edit router: http.Router<Text>) {
   pianos.add_routes(edit router)
   contracts.add_routes(edit router)
   quiet_windows.add_routes(edit router)
+  visits.add_routes(edit router)
   router.health("/healthz", () => true)
 }
 
@@ -36,6 +39,7 @@ pub fn main() {
     fail config.invalid("DISPATCHER_TOKEN", "it's under 16 bytes, so it could be guessed")
   }
 
+  time_zone = calendar.zone_from_settings()
   http_config = http.Config { max_body: 65_536, staff_role: Int(access.Role.dispatcher) }
 
   // Check the settings first, since a migration can't be undone.
@@ -47,10 +51,9 @@ pub fn main() {
   opened.migrate<database.Migrations>()
 
   // Up to four cores serve requests. They share what's created above, and the database's
-  // connections. Each has its own copy of anything that's created inside this call
-  // (`stet doc SERVICE.cores`).
+  // connections.
   cores.each(config.core_count(port), _ => {
-    with Db = opened {
+    with Db = opened, settings.Given = settings.give(time_zone) {
       http.serve(
         host,
         port,

@@ -65,5 +65,10 @@ fn add_piano(dispatcher: Dispatcher, edit tx: Tx, new: NewPiano) -> Created<Pian
 
 // This is for a piano that was entered by mistake.
 fn remove_piano(dispatcher: Dispatcher, edit tx: Tx, id: Id<Pianos>) {
+  visits = access.all_visits(dispatcher)
+  if tx.one<Int>("select id from {visits} where piano_id = {id} limit 1") is not none {
+    fail error.conflict("Visits have been booked for that piano.", code: "has_visits")
+  }
+
   tx.must_change("delete from {access.all_pianos(dispatcher)} where id = {id}")
 }

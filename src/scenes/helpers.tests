@@ -83,3 +83,42 @@ pub fn promise(manager: TestClient, room: Int, from: Str, until: Str) -> Reply {
   window = json.object().put("room_id", room).put("starts_at", from).put("ends_at", until)
   manager.post("/quiet-windows", window.finish())
 }
+
+pub fn book(manager: TestClient, piano: Int, starts_at: Str) -> Reply {
+  manager.post("/visits", json.object().put("piano_id", piano).put("starts_at", starts_at).finish())
+}
+
+// A venue with a contract for 2027, an ordinary upright in its foyer and a concert grand on its
+// stage. The stage is quiet from March 2 until March 10.
+pub data Hall {
+  venue: Int,
+  manager: TestClient,
+  contract: Int,
+  foyer: Int,
+  upright: Int,
+  stage: Int,
+  grand: Int,
+  window: Int,
+}
+
+pub fn open_hall(name: Str = "Oak", ordinary: Int = 3, concert: Int = 3) -> Hall {
+  venue = add_venue("{name} Hall")
+  manager = add_manager(name, venue).client
+  (foyer, stage) = (add_room(venue, "{name} foyer"), add_room(venue, "{name} stage"))
+  Hall {
+    venue,
+    manager,
+    contract: add_contract(venue, "2027-01-01", ordinary, concert).int_at("id"),
+    foyer,
+    upright: add_piano(foyer, "{name} upright", :ordinary),
+    stage,
+    grand: add_piano(stage, "{name} grand", :concert),
+    window: promise(manager, stage, march(2, "00:00"), march(10, "00:00")).int_at("id"),
+  }
+}
+
+// The ordinary and concert tunings that its first contract has used.
+pub fn Hall.used(self) -> (Int, Int) {
+  listed = @manager.get("/contracts")
+  (listed.int_at("items.0.ordinary_used"), listed.int_at("items.0.concert_used"))
+}

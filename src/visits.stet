@@ -1,0 +1,87 @@
+// The routes for visits. booking.stet decides what may be booked.
+import error
+import json { Json }
+import server/db { Page, Tx }
+import server/http { Created }
+import server/row
+import server/row_ids { Id }
+import server/verbs { Verbs }
+import ./access { Manager, Person, Pianos, Venues }
+import ./booking { Booking, Diary, Period, Request }
+import ./calendar
+import ./contracts { Contract }
+import ./inputs { Paging, Time }
+import ./pianos { Piano }
+import ./visit { Status, Visit }
+
+pub fn add_routes(edit router: http.Router<Text>) {
+  router.query("GET /visits", list_visits)
+  router.query("GET /visits/:id", show_visit)
+  router.change("POST /visits", request_visit)
+}
+
+data Filter is http.Query {
+  venue_id: Id<Venues>? = none,
+  piano_id: Id<Pianos>? = none,
+  status: Status? = none,
+  from: Time? = none,
+}
+
+fn list_visits(person: Person, edit tx: Tx, filter: Filter, paging: Paging) -> Page<Visit> {
+  var visits = access.visible_visits(person)
+  if filter.venue_id is some(id) { visits = visits.where("venue_id = {id}") }
+  if filter.piano_id is some(id) { visits = visits.where("piano_id = {id}") }
+  if filter.status is some(status) { visits = visits.where("status = {status}") }
+  if filter.from is some(from) { visits = visits.where("starts_at >= {from}") }
+  tx.page<Visit>(visits, "starts_at, id", paging.page())
+}
+
+fn show_visit(person: Person, edit tx: Tx, id: Int) -> Visit {
+  error.found(tx.find<Visit>(access.visible_visits(person), id))
+}
+
+data NewVisit is Json { piano_id: Id<Pianos>, starts_at: Time }
+
+fn request_visit(manager: Manager, edit tx: Tx, new: NewVisit) -> Created<Visit> {
+  piano = error.found(tx.find<Piano>(access.visible_pianos(manager.person()), new.piano_id))
+  day = calendar.date_of(new.starts_at)
+  request = Request { piano_id: piano.id, class: piano.class, starts_at: new.starts_at, day }
+  diary = read_diary(manager.person(), edit tx, piano, request)
+  booked = booking.decide(request, diary, Clock.now()) catch reason {
+    fail error.conflict(reason.message, code: "{reason}")
+  }
+
+  Created(add_visit(manager, edit tx, piano, booked))
+}
+
+// Reads only what bears on the request's time, so that other bookings seldom conflict with it.
+fn read_diary(person: Person, edit tx: Tx, piano: Piano, request: Request) -> Diary {
+  period = request.period()
+  Diary {
+    contracts: tx.all<Contract>("""
+      select * from {contracts.with_use(person)} contract
+      where venue_id = {piano.venue_id} and {request.day} between starts_on and ends_on
+      """),
+    quiet: tx.all<Period>("""
+      select starts_at, ends_at from {access.visible_windows(person)}
+      where room_id = {piano.room_id} and ends_at >= {period.ends_at} and starts_at <= {period.starts_at}
+      limit 1
+      """),
+    taken: tx.all<Period>("""
+      select starts_at, ends_at from {access.visible_visits(person)}
+      where room_id = {piano.room_id} and status <> 'canceled'
+        and ends_at > {period.starts_at} and starts_at < {period.ends_at}
+      """),
+  }
+}
+
+// The row is itself the draw on the allowance, so there's no counter to keep in step with it.
+fn add_visit(manager: Manager, edit tx: Tx, piano: Piano, booked: Booking) -> Visit {
+  row.required(tx.execute_one<Visit>("""
+    insert into {access.own_visits(manager)}
+      (venue_id, room_id, piano_id, class, contract_id, day, starts_at, ends_at)
+    values ({piano.venue_id}, {piano.room_id}, {booked.request.piano_id}, {booked.request.class},
+      {booked.contract_id}, {booked.request.day}, {booked.period.starts_at}, {booked.period.ends_at})
+    returning *
+    """))
+}
