@@ -54,6 +54,8 @@ pub Person is verbs.Caller<Text> {
   }
 }
 
+pub fn as_person(_: Dispatcher) -> Person { Person { job: :dispatcher } }
+
 pub check Manager { pub readonly venue_id: Id<Venues> }
 
 pub Manager is verbs.Caller<Text> {
@@ -109,7 +111,7 @@ pub fn visible_venues(person: Person) -> sql.Rows<Venues> {
   match person.job {
     :dispatcher => venues
     :manager(venue_id) => venues.where("id = {venue_id}")
-    :tuner(_) => venues.where("false")
+    :tuner(id) => venues.where("id in (select visit.venue_id from {visits_of_tuner(id)})")
   }
 }
 
@@ -134,7 +136,7 @@ pub fn visible_rooms(person: Person) -> sql.Rows<Rooms> {
   match person.job {
     :dispatcher => rooms
     :manager(venue_id) => rooms.where("venue_id = {venue_id}")
-    :tuner(_) => rooms.where("false")
+    :tuner(id) => rooms.where("id in (select visit.room_id from {visits_of_tuner(id)})")
   }
 }
 
@@ -159,7 +161,7 @@ pub fn visible_pianos(person: Person) -> sql.Rows<Pianos> {
   match person.job {
     :dispatcher => pianos
     :manager(venue_id) => pianos.where("venue_id = {venue_id}")
-    :tuner(_) => pianos.where("false")
+    :tuner(id) => pianos.where("id in (select visit.piano_id from {visits_of_tuner(id)})")
   }
 }
 
@@ -225,11 +227,19 @@ pub fn own_visits(manager: Manager) -> sql.Writable<Visits, sql.Everyone> {
   Visits.rows().restrict_to("venue_id = {manager.venue_id}")
 }
 
-pub fn visible_visits(person: Person) -> sql.Rows<Visits> {
-  visits = Visits.rows().read_only()
-  match person.job {
-    :dispatcher => visits
-    :manager(venue_id) => visits.where("venue_id = {venue_id}")
-    :tuner(_) => visits.where("false")
+pub fn visible_visits(person: Person) -> sql.Rows<Visits> { visits_for(person.job).read_only() }
+
+// These are the visits that they can see. `Visit.after` decides what they may do to one.
+pub fn changeable_visits(person: Person) -> sql.Writable<Visits, sql.Everyone> {
+  visits_for(person.job)
+}
+
+fn visits_of_tuner(id: Int) -> sql.Rows<Visits> { visits_for(:tuner(id)).read_only() }
+
+fn visits_for(job: Job) -> sql.Writable<Visits, sql.Everyone> {
+  match job {
+    :dispatcher => Visits.rows()
+    :manager(venue_id) => Visits.rows().where("venue_id = {venue_id}")
+    :tuner(id) => Visits.rows().where("tuner_id = {id}")
   }
 }

@@ -87,12 +87,14 @@ pub Migrations is db.Schema {
           starts_at timestamptz not null,
           ends_at timestamptz not null check (ends_at > starts_at),
           status text not null default 'requested',
+          tuner_id bigint references account,
           foreign key (venue_id, piano_id, room_id, class)
             references piano (venue_id, id, room_id, class),
           foreign key (venue_id, contract_id) references contract (venue_id, id));
         create index visit_by_time on visit (starts_at, id);
         create index visit_by_venue on visit (venue_id, starts_at, id);
         create index visit_by_room on visit (room_id, ends_at);
+        create index visit_by_tuner on visit (tuner_id, ends_at);
         create index visit_by_piano on visit (piano_id, contract_id);
         create index visit_by_contract on visit (contract_id, class)
         """,

@@ -1,4 +1,4 @@
-// The routes for visits. booking.stet decides what may be booked.
+// The routes for visits. booking.stet decides what may be booked, and visit.stet what may change.
 import error
 import json { Json }
 import server/db { Page, Tx }
@@ -6,23 +6,26 @@ import server/http { Created }
 import server/row
 import server/row_ids { Id }
 import server/verbs { Verbs }
-import ./access { Manager, Person, Pianos, Venues }
+import ./access { Dispatcher, Manager, Person, Pianos, Venues }
 import ./booking { Booking, Diary, Period, Request }
 import ./calendar
 import ./contracts { Contract }
 import ./inputs { Paging, Time }
 import ./pianos { Piano }
-import ./visit { Status, Visit }
+import ./visit { Action, Status, Visit }
 
 pub fn add_routes(edit router: http.Router<Text>) {
   router.query("GET /visits", list_visits)
   router.query("GET /visits/:id", show_visit)
   router.change("POST /visits", request_visit)
+  router.change("PUT /visits/:id/tuner", assign_tuner)
+  router.change("POST /visits/:id/cancel", cancel_visit)
 }
 
 data Filter is http.Query {
   venue_id: Id<Venues>? = none,
   piano_id: Id<Pianos>? = none,
+  tuner_id: Int? = none,
   status: Status? = none,
   from: Time? = none,
 }
@@ -31,6 +34,7 @@ fn list_visits(person: Person, edit tx: Tx, filter: Filter, paging: Paging) -> P
   var visits = access.visible_visits(person)
   if filter.venue_id is some(id) { visits = visits.where("venue_id = {id}") }
   if filter.piano_id is some(id) { visits = visits.where("piano_id = {id}") }
+  if filter.tuner_id is some(id) { visits = visits.where("tuner_id = {id}") }
   if filter.status is some(status) { visits = visits.where("status = {status}") }
   if filter.from is some(from) { visits = visits.where("starts_at >= {from}") }
   tx.page<Visit>(visits, "starts_at, id", paging.page())
@@ -84,4 +88,43 @@ fn add_visit(manager: Manager, edit tx: Tx, piano: Piano, booked: Booking) -> Vi
       {booked.contract_id}, {booked.request.day}, {booked.period.starts_at}, {booked.period.ends_at})
     returning *
     """))
+}
+
+data Assignment is Json { tuner_id: Int }
+
+fn assign_tuner(dispatcher: Dispatcher, edit tx: Tx, id: Int, chosen: Assignment) -> Visit {
+  tuner_id = tx.one<Int>("""
+    select id from {access.all_accounts(dispatcher)} where id = {chosen.tuner_id} and role = 'tuner'
+    """)
+    else fail error.new(404, "There's no such tuner.", code: "no_such_tuner")
+
+  visits = access.all_visits(dispatcher)
+  wanted = error.found(tx.find<Visit>(visits, id))
+  clash = tx.one<Int>("""
+    select id from {visits}
+    where tuner_id = {tuner_id} and id <> {id} and status <> 'canceled'
+      and ends_at > {wanted.starts_at} and starts_at < {wanted.ends_at}
+    limit 1
+    """)
+  if clash is not none {
+    fail error.conflict("That tuner has another visit then.", code: "tuner_busy")
+  }
+
+  change_visit(access.as_person(dispatcher), edit tx, id, :assign(tuner_id))
+}
+
+fn cancel_visit(person: Person, edit tx: Tx, id: Int) -> Visit {
+  change_visit(person, edit tx, id, :cancel)
+}
+
+// Every change to a booked visit goes through here.
+fn change_visit(person: Person, edit tx: Tx, id: Int, action: Action) -> Visit {
+  visits = access.changeable_visits(person)
+  before = error.found(tx.find<Visit>(visits, id))
+  after = before.after(person.job, action) catch reason {
+    fail error.new(reason.http_status, reason.message, code: "{reason}")
+  }
+
+  tx.save(visits, before, after)
+  after
 }

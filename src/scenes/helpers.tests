@@ -122,3 +122,9 @@ pub fn Hall.used(self) -> (Int, Int) {
   listed = @manager.get("/contracts")
   (listed.int_at("items.0.ordinary_used"), listed.int_at("items.0.concert_used"))
 }
+
+pub fn assign(visit: Int, tuner: Int) -> Reply {
+  dispatcher().put("/visits/{visit}/tuner", json.object().put("tuner_id", tuner).finish())
+}
+
+pub fn cancel(client: TestClient, visit: Int) -> Reply { client.post("/visits/{visit}/cancel", "") }
