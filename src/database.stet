@@ -88,6 +88,8 @@ pub Migrations is db.Schema {
           ends_at timestamptz not null check (ends_at > starts_at),
           status text not null default 'requested',
           tuner_id bigint references account,
+          pitch_before numeric(7, 2),
+          pitch_after numeric(7, 2),
           foreign key (venue_id, piano_id, room_id, class)
             references piano (venue_id, id, room_id, class),
           foreign key (venue_id, contract_id) references contract (venue_id, id));

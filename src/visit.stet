@@ -8,9 +8,14 @@ import server/row_ids { Id }
 import ./access { Contracts, Job, Pianos, Rooms, Venues }
 import ./tuning { Class }
 
-pub type Status = requested | assigned | canceled
+pub type Status = requested | assigned | attended | completed | canceled
 pub Status is Json
 pub Status is Row
+
+pub type Hertz = Decimal(2)
+
+// The range of hearing.
+pub type Pitch = Hertz where 20 <= it <= 20_000
 
 pub data Visit is Json, Row {
   id: Int,
@@ -24,52 +29,104 @@ pub data Visit is Json, Row {
   ends_at: Moment,
   status: Status,
   tuner_id: Int?,
+  pitch_before: Pitch?,
+  pitch_after: Pitch?,
 }
 
-pub type Action = assign(Int) | cancel
+pub data Readings is Json { pitch_before: Pitch, pitch_after: Pitch }
 
-pub table Refusal  | http_status: u16 | message: error.Sentence {
-  not_allowed      | 403              | "You may not do that to this visit."
-  already_canceled | 409              | "The visit has been canceled."
+pub type Action = assign(Int) | check_in | record(Readings) | cancel
+
+pub table Refusal   | http_status: u16 | message: error.Sentence {
+  not_allowed       | 403              | "You may not do that to this visit."
+  not_started       | 409              | "The visit hasn't started yet."
+  not_attended      | 409              | "Check in before you record readings."
+  already_attended  | 409              | "The tuner has already checked in."
+  already_completed | 409              | "The visit has been completed."
+  already_canceled  | 409              | "The visit has been canceled."
 }
 
 // Returns the visit as it is once `by` has taken the action.
-pub fn Visit.after(self, by: Job, action: Action) -> Visit fails Refusal {
+pub fn Visit.after(self, by: Job, action: Action, now: Moment) -> Visit fails Refusal {
+  spec is_its_tuner = by is :tuner(id) and @tuner_id == some(id)
+  spec was_attended = @status is :attended | :completed
+  spec may_cancel = by == :dispatcher or by == :manager(@venue_id)
+
   // It stays the visit that was booked, so it can't move to another time, class or contract.
   claim if succeeds {
-    result == Visit { ..self, status: result.status, tuner_id: result.tuner_id }
+    result == Visit {
+      ..self,
+      status: result.status,
+      tuner_id: result.tuner_id,
+      pitch_before: result.pitch_before,
+      pitch_after: result.pitch_after,
+    }
   }
 
-  // A tuning that was given back is never drawn again by the same visit.
+  // Only the tuner who attended writes readings, and theirs are kept as they gave them.
+  claim if succeeds and (result.pitch_before, result.pitch_after) != (@pitch_before, @pitch_after) {
+    is_its_tuner and was_attended
+  }
+
+  claim if action is :record(given) and is_its_tuner and was_attended {
+    succeeds
+      and result.status == :completed
+      and result.pitch_before == some(given.pitch_before)
+      and result.pitch_after == some(given.pitch_after)
+  }
+
+  // A visit only counts as attended if its own tuner checked in, once it had started.
+  claim if succeeds and not was_attended and result.status is :attended | :completed {
+    action == :check_in and is_its_tuner and now >= @starts_at and result.status == :attended
+  }
+
+  // Only the dispatcher chooses the tuner, and nobody takes over another's attendance.
+  claim if succeeds and result.tuner_id != @tuner_id { by == :dispatcher and not was_attended }
+  claim if succeeds and @status == :attended { result.status is :attended | :completed | :canceled }
+
+  // A tuning that was given back is never drawn again, and one that was done is never given back.
   claim if @status == :canceled { fails }
+  claim if succeeds and @status == :completed { result.status == :completed }
 
-  // Only the dispatcher chooses the tuner.
-  claim if succeeds and result.tuner_id != @tuner_id { by == :dispatcher }
-
-  // Only its own venue or the dispatcher can cancel it, and both can until the tuner arrives.
-  claim if succeeds and result.status == :canceled {
-    action == :cancel and (by == :dispatcher or by == :manager(@venue_id))
-  }
-
-  claim if action == :cancel
-      and @status is :requested | :assigned
-      and (by == :dispatcher or by == :manager(@venue_id)) {
+  // Only its own venue or the dispatcher can cancel it, and both can until the tuner checks in.
+  claim if succeeds and result.status == :canceled { action == :cancel and may_cancel }
+  claim if action == :cancel and @status is :requested | :assigned and may_cancel {
     succeeds and result.status == :canceled
   }
 
   if not @allows(by, action) { fail Refusal.not_allowed }
-  if @status == :canceled { fail Refusal.already_canceled }
+  if refusal_at_stage(@status, action, by) is some(reason) { fail reason }
+  if action == :check_in and now < @starts_at { fail Refusal.not_started }
 
   match action {
     :assign(tuner_id) => Visit { ..self, status: :assigned, tuner_id }
+    :check_in => Visit { ..self, status: :attended }
+    :record(given) => Visit {
+      ..self,
+      status: :completed,
+      pitch_before: given.pitch_before,
+      pitch_after: given.pitch_after,
+    }
     :cancel => Visit { ..self, status: :canceled }
   }
 }
 
 fn Visit.allows(self, by: Job, action: Action) -> Bool {
   match by {
-    :dispatcher => true
+    :dispatcher => action is :assign(_) | :cancel
     :manager(venue_id) => venue_id == @venue_id and action is :cancel
-    :tuner(_) => false
+    :tuner(id) => @tuner_id == some(id) and action is :check_in | :record(_)
   }
+}
+
+// The dispatcher can cancel an attended visit, since the tuner may find that the work can't be
+// done.
+table refusal_at_stage(status: Status, action: Action, by: Job) -> Refusal? {
+  :requested or :assigned | :record(_) | _           => :not_attended
+  :requested or :assigned | _          | _           => none
+  :attended or :completed | :record(_) | _           => none
+  :attended               | :cancel    | :dispatcher => none
+  :attended               | _          | _           => :already_attended
+  :completed              | _          | _           => :already_completed
+  :canceled               | _          | _           => :already_canceled
 }

@@ -12,13 +12,15 @@ import ./calendar
 import ./contracts { Contract }
 import ./inputs { Paging, Time }
 import ./pianos { Piano }
-import ./visit { Action, Status, Visit }
+import ./visit { Action, Readings, Status, Visit }
 
 pub fn add_routes(edit router: http.Router<Text>) {
   router.query("GET /visits", list_visits)
   router.query("GET /visits/:id", show_visit)
   router.change("POST /visits", request_visit)
   router.change("PUT /visits/:id/tuner", assign_tuner)
+  router.change("POST /visits/:id/check-in", check_in)
+  router.change("PUT /visits/:id/readings", record_readings)
   router.change("POST /visits/:id/cancel", cancel_visit)
 }
 
@@ -113,6 +115,14 @@ fn assign_tuner(dispatcher: Dispatcher, edit tx: Tx, id: Int, chosen: Assignment
   change_visit(access.as_person(dispatcher), edit tx, id, :assign(tuner_id))
 }
 
+fn check_in(person: Person, edit tx: Tx, id: Int) -> Visit {
+  change_visit(person, edit tx, id, :check_in)
+}
+
+fn record_readings(person: Person, edit tx: Tx, id: Int, readings: Readings) -> Visit {
+  change_visit(person, edit tx, id, :record(readings))
+}
+
 fn cancel_visit(person: Person, edit tx: Tx, id: Int) -> Visit {
   change_visit(person, edit tx, id, :cancel)
 }
@@ -121,7 +131,7 @@ fn cancel_visit(person: Person, edit tx: Tx, id: Int) -> Visit {
 fn change_visit(person: Person, edit tx: Tx, id: Int, action: Action) -> Visit {
   visits = access.changeable_visits(person)
   before = error.found(tx.find<Visit>(visits, id))
-  after = before.after(person.job, action) catch reason {
+  after = before.after(person.job, action, Clock.now()) catch reason {
     fail error.new(reason.http_status, reason.message, code: "{reason}")
   }
 

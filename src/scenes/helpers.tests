@@ -128,3 +128,11 @@ pub fn assign(visit: Int, tuner: Int) -> Reply {
 }
 
 pub fn cancel(client: TestClient, visit: Int) -> Reply { client.post("/visits/{visit}/cancel", "") }
+
+pub fn check_in(client: TestClient, visit: Int) -> Reply {
+  client.post("/visits/{visit}/check-in", "")
+}
+
+pub fn record(client: TestClient, visit: Int, before: Str = "437.5", after: Str = "440") -> Reply {
+  client.put("/visits/{visit}/readings", "\{\"pitch_before\":{before},\"pitch_after\":{after}}")
+}
