@@ -1,5 +1,7 @@
-// The tables.
+// The tables, and the rules that the database checks at each commit, whichever route or program
+// made the change.
 import server/db
+import server/db_rules
 import server/idempotency_sql
 
 pub type Migrations {}
@@ -100,6 +102,63 @@ pub Migrations is db.Schema {
         create index visit_by_piano on visit (piano_id, contract_id);
         create index visit_by_contract on visit (contract_id, class)
         """,
+    ),
+    db.step(
+      "constrain_visit",
+      """
+        alter table visit
+          add constraint fits_its_status check (
+            status in ('requested', 'assigned', 'attended', 'completed', 'canceled')
+            and (status = 'canceled' or (tuner_id is null) = (status = 'requested'))
+            and (pitch_before is not null) = (status = 'completed')
+            and (pitch_after is not null) = (status = 'completed')),
+          add constraint one_tuning_per_room exclude using gist (
+            int8range(room_id, room_id, '[]') with &&, tstzrange(starts_at, ends_at) with &&)
+            where (status <> 'canceled'),
+          add constraint one_visit_per_tuner exclude using gist (
+            int8range(tuner_id, tuner_id, '[]') with &&, tstzrange(starts_at, ends_at) with &&)
+            where (status <> 'canceled' and tuner_id is not null)
+        """,
+    ),
+    db_rules.always(
+      "within_allowance",
+      "contract",
+      """
+        ordinary_tunings >= (select count(*) from visit
+          where contract_id = contract.id and class = 'ordinary' and status <> 'canceled')
+        and concert_tunings >= (select count(*) from visit
+          where contract_id = contract.id and class = 'concert' and status <> 'canceled')
+        """,
+    ),
+    db_rules.always(
+      "contract_in_force",
+      "visit",
+      """
+        exists (select 1 from contract
+          where contract.id = visit.contract_id and visit.day between starts_on and ends_on)
+        """,
+    ),
+    // This is what stops a manager from withdrawing a window that a visit still needs.
+    db_rules.always(
+      "concert_visit_is_quiet",
+      "visit",
+      """
+        class <> 'concert' or status in ('completed', 'canceled')
+        or exists (select 1 from quiet_window quiet
+          where quiet.room_id = visit.room_id
+            and quiet.starts_at <= visit.starts_at and visit.ends_at <= quiet.ends_at)
+        """,
+      message: "A concert tuning is booked in that quiet window.",
+    ),
+    db_rules.on_update(
+      "attendance_is_final",
+      "visit",
+      "old.status not in ('attended', 'completed') or new.tuner_id = old.tuner_id",
+    ),
+    db_rules.on_update(
+      "endings_are_final",
+      "visit",
+      "old.status not in ('completed', 'canceled') or new.status = old.status",
     ),
   ]
 }

@@ -46,6 +46,7 @@ fn promise_window(manager: Manager, edit tx: Tx, new: NewWindow) -> Created<Quie
     """)))
 }
 
+// The rule concert_visit_is_quiet refuses this with 409 while a visit needs the window.
 fn withdraw_window(manager: Manager, edit tx: Tx, id: Int) {
   tx.must_change("delete from {access.own_windows(manager)} where id = {id}")
 }

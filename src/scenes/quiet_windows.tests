@@ -1,7 +1,9 @@
 import keys
+import tasks
 import server/scenarios
 import ./helpers {
-  add_manager, add_room, add_tuner, add_venue, dispatcher, march, promise, with_server,
+  add_manager, add_room, add_tuner, add_venue, book, cancel, dispatcher, march, open_hall, promise,
+  with_server,
 }
 
 with scenarios
@@ -47,5 +49,35 @@ test "a window's times are checked, and may have any offset" {
 
     window = promise(ann, stage, "2027-03-02T12:30:00+01:00", noon)
     expect window.text_at("starts_at") == "2027-03-02T11:30:00.000Z"
+  })
+}
+
+test "a window can't be withdrawn while a concert tuning needs it" {
+  with_server(() => {
+    hall = open_hall()
+    visit = book(hall.manager, hall.grand, march(2, "09:00")).int_at("id")
+    refused = hall.manager.delete("/quiet-windows/{hall.window}")
+    expect refused.status() == 409 and refused.contains("A concert tuning is booked")
+
+    shorter = promise(hall.manager, hall.stage, march(2, "09:00"), march(2, "11:00")).int_at("id")
+    expect hall.manager.delete("/quiet-windows/{hall.window}").status() == 204
+    expect hall.manager.delete("/quiet-windows/{shorter}").status() == 409
+    _ = cancel(hall.manager, visit)
+    expect hall.manager.delete("/quiet-windows/{shorter}").status() == 204
+  })
+}
+
+test "when a booking races its window's withdrawal, just one succeeds" {
+  with_server(() => {
+    hall = open_hall()
+    statuses = tasks.map_index(2, i => {
+      if i == 0 {
+        return book(hall.manager, hall.grand, march(2, "09:00")).status()
+      }
+
+      hall.manager.delete("/quiet-windows/{hall.window}").status()
+    })
+
+    expect statuses == [201, 409] or statuses == [409, 204]
   })
 }
