@@ -15,6 +15,7 @@ import ./contracts
 import ./database
 import ./pianos
 import ./quiet_windows
+import ./report
 import ./venues
 import ./visits
 
@@ -25,6 +26,7 @@ fn add_routes(edit router: http.Router<Text>) {
   contracts.add_routes(edit router)
   quiet_windows.add_routes(edit router)
   visits.add_routes(edit router)
+  report.add_routes(edit router)
   router.health("/healthz", () => true)
 }
 

@@ -1,0 +1,103 @@
+// The dispatcher's question: which venues have pianos still untuned this contract year, and
+// allowance left to cover them?
+import json { Json }
+import sql { Row }
+import time { Date }
+import server/db { Page, Tx }
+import server/http
+import server/row_ids { Id }
+import server/verbs { Verbs }
+import ./access { Contracts, Dispatcher, Pianos, Rooms, Venues }
+import ./calendar
+import ./contracts { Contract }
+import ./inputs { Paging }
+import ./tuning { Class }
+
+pub fn add_routes(edit router: http.Router<Text>) {
+  router.query("GET /reports/untuned", list_untuned)
+}
+
+// A piano that has no completed visit under its venue's current contract. If it `is_booked`, a
+// visit under that contract has already drawn its tuning.
+data UntunedPiano is Json, Row {
+  id: Id<Pianos>,
+  venue_id: Id<Venues>,
+  room_id: Id<Rooms>,
+  name: Text,
+  class: Class,
+  is_booked: Bool,
+}
+
+data UntunedVenue is Json {
+  venue_id: Id<Venues>,
+  name: Text,
+  contract_id: Id<Contracts>,
+  ends_on: Date,
+  ordinary_left: Int,
+  concert_left: Int,
+  covers_all: Bool,
+  pianos: List<UntunedPiano>,
+}
+
+data Listed is Row { name: Text, contract: Contract }
+
+fn list_untuned(dispatcher: Dispatcher, edit tx: Tx, paging: Paging) -> Page<UntunedVenue> {
+  today = calendar.date_of(Clock.now())
+  untuned = untuned_pianos(dispatcher, today)
+  venues: sql.Rows<Listed> = """
+    select venue.name, contract.*
+    from {contracts.with_use(access.as_person(dispatcher))} contract
+    join {access.all_venues(dispatcher)} on venue.id = contract.venue_id
+    where {today} between contract.starts_on and contract.ends_on and exists (
+      select 1 from {untuned} piano
+      where piano.venue_id = venue.id and (
+        piano.class = 'ordinary' and contract.ordinary_used < contract.ordinary_tunings
+        or piano.class = 'concert' and contract.concert_used < contract.concert_tunings))
+    """
+  page = tx.page<Listed>(venues, "venue_id", paging.page())
+
+  ids = page.items.map(listed => listed.contract.venue_id.value)
+  pianos =
+    tx.all<UntunedPiano>("select * from {untuned} piano where venue_id = any({ids}) order by id")
+  items = page.items.map(listed => {
+    describe(listed, pianos.filter(piano => piano.venue_id == listed.contract.venue_id))
+  })
+
+  Page { items, next: page.next }
+}
+
+fn untuned_pianos(dispatcher: Dispatcher, today: Date) -> sql.Rows<UntunedPiano> {
+  visits = access.all_visits(dispatcher)
+  """
+    select piano.*, exists (
+      select 1 from {visits}
+      where visit.piano_id = piano.id and visit.contract_id = contract.id
+        and visit.status <> 'canceled') as is_booked
+    from {access.all_pianos(dispatcher)}
+    join {access.all_contracts(dispatcher)} on contract.venue_id = piano.venue_id
+    where {today} between contract.starts_on and contract.ends_on and not exists (
+      select 1 from {visits}
+      where visit.piano_id = piano.id and visit.contract_id = contract.id
+        and visit.status = 'completed')
+    """
+}
+
+fn describe(listed: Listed, take pianos: List<UntunedPiano>) -> UntunedVenue {
+  contract = listed.contract
+  UntunedVenue {
+    venue_id: contract.venue_id,
+    name: listed.name,
+    contract_id: contract.id,
+    ends_on: contract.ends_on,
+    ordinary_left: contract.left(:ordinary),
+    concert_left: contract.left(:concert),
+    covers_all: covers_all(contract, pianos),
+    pianos,
+  }
+}
+
+fn covers_all(contract: Contract, pianos: [UntunedPiano]) -> Bool {
+  Class.all.all(class => {
+    pianos.count(piano => piano.class == class and not piano.is_booked) <= contract.left(class)
+  })
+}

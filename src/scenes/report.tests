@@ -1,0 +1,76 @@
+import keys
+import server/scenarios { Reply, day, move_clock }
+import ./helpers {
+  add_contract, add_piano, add_room, add_tuner, add_venue, assign, book, cancel, check_in,
+  dispatcher, march, open_hall, record, with_server,
+}
+
+with scenarios
+with Keys, keys.KeyChecks = helpers.fake_keys()
+
+fn report(query: Str = "") -> Reply { dispatcher().get("/reports/untuned{query}") }
+
+test "a venue is listed if a class has both an untuned piano and a tuning left" {
+  with_server(() => {
+    _ = open_hall("Spent", ordinary: 0, concert: 0)
+    _ = add_contract(add_venue("No pianos"), "2027-01-01", 5, 5)
+    for (name, starts_on, ordinary) in [
+      ("Wrong class", "2027-01-01", 0),
+      ("Ended yesterday", "2026-03-01", 5),
+      ("Starts tomorrow", "2027-03-02", 5),
+      ("Ends today", "2026-03-02", 5),
+      ("Starts today", "2027-03-01", 5),
+    ] {
+      venue = add_venue(name)
+      _ = add_piano(add_room(venue, "Gym"), "Upright", :ordinary)
+      _ = add_contract(venue, starts_on, ordinary, 5)
+    }
+
+    expect report().int_at("items.size") == 2
+    first = report("?limit=1")
+    expect first.text_at("items.0.name") == "Ends today"
+    expect report("?after={first.text_at("next")}").text_at("items.0.name") == "Starts today"
+  })
+}
+
+test "the report says whether what's left covers every piano that isn't booked" {
+  with_server(() => {
+    hall = open_hall(ordinary: 2, concert: 1)
+    _ = add_piano(hall.foyer, "Spare", :ordinary)
+    expect report().json_at("items.0.covers_all") == "true"
+
+    _ = book(hall.manager, hall.upright, march(2, "09:00"))
+    expect report().json_at("items.0.covers_all") == "true"
+    expect report().json_at("items.0.pianos.0.is_booked") == "true"
+    expect report().json_at("items.0.pianos.1.is_booked") == "false"
+
+    again = book(hall.manager, hall.upright, march(3, "09:00")).int_at("id")
+    expect report().json_at("items.0.covers_all") == "false"
+    expect report().int_at("items.0.ordinary_left") == 0
+    expect report().int_at("items.0.concert_left") == 1
+
+    _ = cancel(hall.manager, again)
+    expect report().json_at("items.0.covers_all") == "true"
+    expect hall.manager.get("/reports/untuned").status() == 403
+    expect add_tuner("tom").client.get("/reports/untuned").status() == 403
+  })
+}
+
+test "a piano counts as tuned from its readings until the next contract year" {
+  with_server(() => {
+    (hall, tom) = (open_hall(concert: 0), add_tuner("tom"))
+    _ = add_contract(hall.venue, "2028-01-01", 1, 1)
+    id = book(hall.manager, hall.upright, march(2, "09:00")).int_at("id")
+    _ = assign(id, tom.id)
+    move_clock(day)
+    _ = check_in(tom.client, id)
+    expect report().int_at("items.0.pianos.size") == 2
+
+    _ = record(tom.client, id)
+    expect report().int_at("items.size") == 0
+
+    move_clock(day * 310)
+    expect report().int_at("items.0.pianos.size") == 2
+    expect report().json_at("items.0.pianos.0.is_booked") == "false"
+  })
+}
