@@ -3,11 +3,10 @@ import error
 import json { Json }
 import server/db { Page, Tx }
 import server/http { Created }
-import server/row
 import server/row_ids { Id }
 import server/verbs { Verbs }
 import ./access { Dispatcher, Manager, Person, Pianos, Venues }
-import ./booking { Booking, Diary, Period, Request }
+import ./booking { Booking, Diary, Period, Refusal, Request }
 import ./calendar
 import ./contracts { Contract }
 import ./inputs { Paging, Time }
@@ -53,12 +52,11 @@ fn request_visit(manager: Manager, edit tx: Tx, new: NewVisit) -> Created<Visit>
   day = calendar.date_of(new.starts_at)
   request = Request { piano_id: piano.id, class: piano.class, starts_at: new.starts_at, day }
   diary = read_diary(manager.person(), edit tx, piano, request)
-  booked = booking.decide(request, diary, Clock.now()) catch reason {
-    fail error.conflict(reason.message, code: "{reason}")
-  }
-
+  booked = booking.decide(request, diary, Clock.now()) catch reason { fail refused(reason) }
   Created(add_visit(manager, edit tx, piano, booked))
 }
+
+fn refused(reason: Refusal) -> error.Error { error.conflict(reason.message, code: "{reason}") }
 
 // Reads only what bears on the request's time, so that other bookings seldom conflict with it.
 fn read_diary(person: Person, edit tx: Tx, piano: Piano, request: Request) -> Diary {
@@ -81,22 +79,27 @@ fn read_diary(person: Person, edit tx: Tx, piano: Piano, request: Request) -> Di
   }
 }
 
-// The row is itself the draw on the allowance, so there's no counter to keep in step with it.
+// The row is itself the draw on the allowance, so there's no counter to keep in step with it. It
+// can only conflict with a booking that has taken the room since the diary was read.
 fn add_visit(manager: Manager, edit tx: Tx, piano: Piano, booked: Booking) -> Visit {
-  row.required(tx.execute_one<Visit>("""
+  tx.execute_one<Visit>("""
     insert into {access.own_visits(manager)}
       (venue_id, room_id, piano_id, class, contract_id, day, starts_at, ends_at)
     values ({piano.venue_id}, {piano.room_id}, {booked.request.piano_id}, {booked.request.class},
       {booked.contract_id}, {booked.request.day}, {booked.period.starts_at}, {booked.period.ends_at})
-    returning *
-    """))
+    on conflict do nothing returning *
+    """)
+    else fail refused(:room_taken)
 }
 
 data Assignment is Json { tuner_id: Int }
 
 fn assign_tuner(dispatcher: Dispatcher, edit tx: Tx, id: Int, chosen: Assignment) -> Visit {
-  tuner_id = tx.one<Int>("""
-    select id from {access.all_accounts(dispatcher)} where id = {chosen.tuner_id} and role = 'tuner'
+  // Writing the tuner's row makes their assignments take turns. So the loser of a race is run again
+  // and told `tuner_busy`, rather than being stopped by the constraint with no reason given.
+  tuner_id = tx.execute_one<Int>("""
+    update {access.all_accounts(dispatcher)} set name = name
+    where id = {chosen.tuner_id} and role = 'tuner' returning id
     """)
     else fail error.new(404, "There's no such tuner.", code: "no_such_tuner")
 

@@ -1,0 +1,136 @@
+#!/usr/bin/env python3
+"""Runs two copies of the built program on one database, and races requests across them."""
+import json
+import os
+import subprocess
+import time
+import urllib.error
+import urllib.request
+from collections import Counter
+from concurrent.futures import ThreadPoolExecutor
+from datetime import datetime, timedelta, timezone
+
+DISPATCHER = "the-dispatcher-token-for-this-script"
+PORTS = [int(os.environ["PORT"]), int(os.environ["PORT"]) + 1]
+TOMORROW = datetime.now(timezone.utc) + timedelta(days=1)
+opener = urllib.request.build_opener(urllib.request.ProxyHandler({}))
+
+
+def call(token, method, path, body=None, copy=0):
+    request = urllib.request.Request(
+        f"http://127.0.0.1:{PORTS[copy % 2]}{path}",
+        data=None if body is None else json.dumps(body).encode(),
+        method=method,
+        headers={"authorization": f"Bearer {token}", "content-type": "application/json"},
+    )
+    try:
+        reply = opener.open(request, timeout=60)
+    except urllib.error.HTTPError as refusal:
+        reply = refusal
+    with reply:
+        return reply.status, json.loads(reply.read()) if path != "/healthz" else None
+
+
+def add(path, token=DISPATCHER, **body):
+    status, reply = call(token, "POST", path, body or None)
+    assert status == 201, (path, status, reply)
+    return reply
+
+
+def add_user(**account):
+    account_id = add("/accounts", **account)["id"]
+    return account_id, add(f"/accounts/{account_id}/token")["token"]
+
+
+def open_venue(tunings):
+    venue = add("/venues", name="Elm School")["id"]
+    starts_on = (TOMORROW - timedelta(days=2)).date().isoformat()
+    add("/contracts", venue_id=venue, starts_on=starts_on, ordinary_tunings=tunings, concert_tunings=0)
+    return venue, add_user(name="Ann", role="manager", venue_id=venue)[1]
+
+
+def add_piano(venue, name="Upright"):
+    room = add("/rooms", venue_id=venue, name=name)["id"]
+    return add("/pianos", room_id=room, name=name, **{"class": "ordinary"})["id"]
+
+
+def book(manager, piano, start, copy=0):
+    return call(manager, "POST", "/visits", {"piano_id": piano, "starts_at": start.isoformat()}, copy)
+
+
+def race(count, send):
+    with ThreadPoolExecutor(count) as pool:
+        replies = list(pool.map(send, range(count)))
+    return Counter((status, reply.get("code")) for status, reply in replies)
+
+
+def wait_until_serving(copy):
+    for _ in range(600):
+        try:
+            if call(DISPATCHER, "GET", "/healthz", copy=copy)[0] == 200:
+                return
+        except OSError:
+            pass
+        time.sleep(0.1)
+    raise AssertionError("the server didn't start")
+
+
+def race_for_the_allowance():
+    venue, manager = open_venue(tunings=10)
+    piano = add_piano(venue)
+    outcomes = race(32, lambda i: book(manager, piano, TOMORROW + timedelta(days=i), i))
+    assert outcomes == {(201, None): 10, (409, "allowance_spent"): 22}, outcomes
+
+
+def race_for_a_room_and_a_tuner():
+    venue, manager = open_venue(tunings=100)
+    piano = add_piano(venue)
+    outcomes = race(16, lambda i: book(manager, piano, TOMORROW + timedelta(minutes=i), i))
+    assert outcomes == {(201, None): 1, (409, "room_taken"): 15}, outcomes
+
+    tuner = {"tuner_id": add_user(name="Tom", role="tuner")[0]}
+    visits = [book(manager, add_piano(venue), TOMORROW)[1]["id"] for _ in range(16)]
+    outcomes = race(16, lambda i: call(DISPATCHER, "PUT", f"/visits/{visits[i]}/tuner", tuner, i))
+    assert outcomes == {(200, None): 1, (409, "tuner_busy"): 15}, outcomes
+
+
+def tune_a_piano_with_the_largest_inputs():
+    venue, manager = open_venue(tunings=2**56)
+    name = "\N{MUSICAL KEYBOARD}" * 200
+    pianos = [add_piano(venue, name) for _ in range(300)]
+    assert call(DISPATCHER, "POST", "/venues", {"name": name + "x"})[0] == 400
+    assert call(DISPATCHER, "POST", "/venues", {"name": "x" * 65_536})[0] == 413
+
+    tuner_id, tuner = add_user(name="Una", role="tuner")
+    start = datetime.now(timezone.utc) + timedelta(seconds=5)
+    visit = book(manager, pianos[0], start)[1]["id"]
+    assert call(DISPATCHER, "PUT", f"/visits/{visit}/tuner", {"tuner_id": tuner_id})[0] == 200
+    time.sleep(5)
+    assert call(tuner, "POST", f"/visits/{visit}/check-in", copy=1)[0] == 200
+    readings = {"pitch_before": 436.25, "pitch_after": 440}
+    assert call(tuner, "PUT", f"/visits/{visit}/readings", readings)[0] == 200
+    assert call(manager, "GET", f"/visits/{visit}", copy=1)[1]["pitch_before"] == 436.25
+
+    listed = call(DISPATCHER, "GET", "/reports/untuned")[1]["items"][-1]
+    assert [piano["id"] for piano in listed["pianos"]] == pianos[1:]
+    assert listed["ordinary_left"] == 2**56 - 1 and listed["covers_all"]
+
+
+servers = [
+    subprocess.Popen(
+        [os.environ["PROGRAM"]],
+        env={**os.environ, "PORT": str(port), "DISPATCHER_TOKEN": DISPATCHER},
+    )
+    for port in PORTS
+]
+try:
+    wait_until_serving(0)
+    wait_until_serving(1)
+    race_for_the_allowance()
+    race_for_a_room_and_a_tuner()
+    tune_a_piano_with_the_largest_inputs()
+finally:
+    for server in servers:
+        server.terminate()
+    for server in servers:
+        server.wait()
