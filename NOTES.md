@@ -19,3 +19,21 @@
 4. Nobody but the tuner who attended records a visit's readings.
 5. No tuner is sent to two visits at once, and no room has two tunings at once.
 6. No other venue sees or changes our rooms, pianos, contracts or visits.
+
+## Other rules
+- A visit's date is the local date on which it starts, even if it ends after midnight. It's fixed
+  when the visit is booked, so changing TIME_ZONE doesn't move it to another contract.
+- A visit can't be booked in the past.
+- A visit may start at the moment that another ends. No travel time is kept between a tuner's visits.
+- A visit that nobody attends keeps its tuning until someone cancels it.
+- A visit can't be moved. Cancel it, and book another.
+- A venue's contracts can't overlap. One that starts on February 29 ends on February 28.
+- Unused tunings don't carry over to the next contract.
+- A quiet window doesn't restrict when an ordinary piano is tuned.
+- A quiet window can be withdrawn unless a concert visit that's neither completed nor canceled would
+  be left without one. To shorten a window, promise the shorter one first.
+- Nothing that the dispatcher enters can be edited. A piano or a contract can be deleted until a
+  visit has been booked for it, and even a canceled visit counts.
+- A pitch is 20 to 20,000 Hz, with at most two decimal places. A correction replaces both readings.
+- A name has 1 to 200 characters, and needn't be unique.
+- Revoking a tuner's token leaves their visits assigned to them, for the dispatcher to hand on.
