@@ -83,6 +83,16 @@ fn untuned_pianos(dispatcher: Dispatcher, today: Date) -> sql.Rows<UntunedPiano>
 }
 
 fn describe(listed: Listed, take pianos: List<UntunedPiano>) -> UntunedVenue {
+  spec terms = listed.contract
+  claim result.pianos == old pianos
+  claim result.ordinary_left + terms.ordinary_used == terms.ordinary_tunings
+  claim result.concert_left + terms.concert_used == terms.concert_tunings
+
+  // It's covered just if booking each piano that isn't booked would overdraw neither class.
+  claim result.covers_all
+    == (terms.ordinary_used + unbooked(result.pianos, :ordinary) <= terms.ordinary_tunings
+      and terms.concert_used + unbooked(result.pianos, :concert) <= terms.concert_tunings)
+
   contract = listed.contract
   UntunedVenue {
     venue_id: contract.venue_id,
@@ -100,4 +110,8 @@ fn covers_all(contract: Contract, pianos: [UntunedPiano]) -> Bool {
   Class.all.all(class => {
     pianos.count(piano => piano.class == class and not piano.is_booked) <= contract.left(class)
   })
+}
+
+spec fn unbooked(pianos: [UntunedPiano], class: Class) -> Int {
+  pianos.count(piano => not piano.is_booked and piano.class == class)
 }

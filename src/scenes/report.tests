@@ -1,8 +1,9 @@
 import keys
-import server/scenarios { Reply, day, move_clock }
+import time
+import server/scenarios { Reply, day, kill, move_clock, start }
 import ./helpers {
-  add_contract, add_piano, add_room, add_tuner, add_venue, assign, book, cancel, check_in,
-  dispatcher, march, open_hall, record, with_server,
+  add_contract, add_manager, add_piano, add_room, add_tuner, add_venue, assign, book, cancel,
+  check_in, dispatcher, march, open_hall, record, with_server,
 }
 
 with scenarios
@@ -72,5 +73,56 @@ test "a piano counts as tuned from its readings until the next contract year" {
     move_clock(day * 310)
     expect report().int_at("items.0.pianos.size") == 2
     expect report().json_at("items.0.pianos.0.is_booked") == "false"
+  })
+}
+
+test "the contract year turns at midnight in the firm's time zone" {
+  // One zone's midnight comes after UTC's, and the other's before it.
+  (zone, midnight) =
+    each(("America/New_York", "2027-03-03T05:00:00Z"), ("Asia/Tokyo", "2027-03-02T15:00:00Z"))
+  with_server(() => {
+    kill()
+    start(["TIME_ZONE={zone}"])
+    (venue, tom) = (add_venue("Elm School"), add_tuner("tom"))
+    gym = add_room(venue, "Gym")
+    tuned = add_piano(gym, "Tuned", :ordinary)
+    _ = add_piano(gym, "Forgotten", :ordinary)
+    old_year = add_contract(venue, "2026-03-03", 5, 0).int_at("id")
+    new_year = add_contract(venue, "2027-03-03", 5, 0).int_at("id")
+    id = book(add_manager("ann", venue).client, tuned, march(2, "09:00")).int_at("id")
+    _ = assign(id, tom.id)
+
+    move_clock((time.parse(midnight) else panic("that's a time")) - 1m - Clock.now())
+    _ = check_in(tom.client, id)
+    _ = record(tom.client, id)
+    expect report().int_at("items.0.contract_id") == old_year
+    expect report().int_at("items.0.pianos.size") == 1
+
+    move_clock(2m)
+    expect report().int_at("items.0.contract_id") == new_year
+    expect report().int_at("items.0.pianos.size") == 2
+  })
+}
+
+test "a piano whose only visit was canceled isn't booked" {
+  with_server(() => {
+    hall = open_hall(ordinary: 1)
+    _ = add_piano(hall.foyer, "Spare", :ordinary)
+    id = book(hall.manager, hall.upright, march(2, "09:00")).int_at("id")
+    expect report().json_at("items.0.pianos.0.is_booked") == "true"
+
+    _ = cancel(hall.manager, id)
+    expect report().json_at("items.0.pianos.0.is_booked") == "false"
+    expect report().json_at("items.0.covers_all") == "false"
+  })
+}
+
+test "spare ordinary tunings don't cover a second concert grand" {
+  with_server(() => {
+    hall = open_hall(ordinary: 5, concert: 1)
+    expect report().json_at("items.0.covers_all") == "true"
+
+    _ = add_piano(hall.stage, "Second grand", :concert)
+    expect report().json_at("items.0.covers_all") == "false"
   })
 }
