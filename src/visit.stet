@@ -50,6 +50,7 @@ pub table Refusal   | http_status: u16 | message: error.Sentence {
 pub fn Visit.after(self, by: Job, action: Action, now: Moment) -> Visit fails Refusal {
   spec is_its_tuner = by is :tuner(id) and @tuner_id == some(id)
   spec was_attended = @status is :attended | :completed
+  spec is_waiting = @status is :requested | :assigned
   spec may_cancel = by == :dispatcher or by == :manager(@venue_id)
 
   // It stays the visit that was booked, so it can't move to another time, class or contract.
@@ -75,13 +76,33 @@ pub fn Visit.after(self, by: Job, action: Action, now: Moment) -> Visit fails Re
       and result.pitch_after == some(given.pitch_after)
   }
 
+  // A piano only counts as tuned once they have.
+  claim if succeeds and (action is :record(_) or result.status == :completed) {
+    action is :record(_) and is_its_tuner and was_attended
+  }
+
   // A visit only counts as attended if its own tuner checked in, once it had started.
   claim if succeeds and not was_attended and result.status is :attended | :completed {
     action == :check_in and is_its_tuner and now >= @starts_at and result.status == :attended
   }
 
+  // Its tuner can check in once it has started, and nobody else ever can.
+  claim if action == :check_in {
+    succeeds == (is_its_tuner and is_waiting and now >= @starts_at)
+      and (fails or result == Visit { ..self, status: :attended })
+  }
+
+  // The dispatcher can assign it until the check-in, and it goes to the tuner who was named.
+  claim if action is :assign(named) {
+    succeeds == (by == :dispatcher and is_waiting)
+      and (fails or result == Visit { ..self, status: :assigned, tuner_id: named })
+  }
+
   // Only the dispatcher chooses the tuner, and nobody takes over another's attendance.
-  claim if succeeds and result.tuner_id != @tuner_id { by == :dispatcher and not was_attended }
+  claim if succeeds and result.tuner_id != @tuner_id {
+    by == :dispatcher and action is :assign(_) and not was_attended
+  }
+
   claim if succeeds and @status == :attended { result.status is :attended | :completed | :canceled }
 
   // A tuning that was given back is never drawn again, and one that was done is never given back.
@@ -90,8 +111,17 @@ pub fn Visit.after(self, by: Job, action: Action, now: Moment) -> Visit fails Re
 
   // Only its own venue or the dispatcher can cancel it, and both can until the tuner checks in.
   claim if succeeds and result.status == :canceled { action == :cancel and may_cancel }
-  claim if action == :cancel and @status is :requested | :assigned and may_cancel {
+  claim if action == :cancel and is_waiting and may_cancel {
     succeeds and result.status == :canceled
+  }
+
+  // After that only the dispatcher can, so a venue can't have the work done for nothing.
+  claim if action == :cancel and @status == :attended { succeeds == (by == :dispatcher) }
+  claim if action == :cancel and succeeds { result == Visit { ..self, status: :canceled } }
+
+  // Another venue's manager, or another tuner, gets one refusal whatever has become of the visit.
+  claim if by != :dispatcher and by != :manager(@venue_id) and not is_its_tuner {
+    fails Refusal.not_allowed
   }
 
   if not @allows(by, action) { fail Refusal.not_allowed }
