@@ -19,6 +19,12 @@ import ./report
 import ./venues
 import ./visits
 
+// Whatever routes are added, a visit is only added by `request_visit`, and changed by
+// `change_visit`.
+claim never uses access.own_visits except [visits.add_visit]
+claim never uses visits.add_visit except [visits.request_visit]
+claim never uses access.changeable_visits except [visits.change_visit]
+
 fn add_routes(edit router: http.Router<Text>) {
   venues.add_routes(edit router)
   accounts.add_routes(edit router)

@@ -1,11 +1,12 @@
 // The routes for visits. booking.stet decides what may be booked, and visit.stet what may change.
 import error
 import json { Json }
-import server/db { Page, Tx }
+import sql
+import server/db { Db, Page, Tx }
 import server/http { Created }
 import server/row_ids { Id }
 import server/verbs { Verbs }
-import ./access { Dispatcher, Manager, Person, Pianos, Venues }
+import ./access { Dispatcher, Manager, Person, Pianos, Venues, Visits }
 import ./booking { Booking, Diary, Period, Refusal, Request }
 import ./calendar
 import ./contracts { Contract }
@@ -48,6 +49,29 @@ fn show_visit(person: Person, edit tx: Tx, id: Int) -> Visit {
 data NewVisit is Json { piano_id: Id<Pianos>, starts_at: Time }
 
 fn request_visit(manager: Manager, edit tx: Tx, new: NewVisit) -> Created<Visit> {
+  // A request adds one visit at most, and that's the one in its reply.
+  claim add_visit.calls.size <= 1
+  claim if succeeds {
+    any add_visit(_, _, _, _) returned added { added == result.value }
+  }
+
+  // It's in the class of the piano that was found, at the time asked for, and on that time's date.
+  claim before add_visit(_, _, piano, booked) {
+    (any Tx.find<Piano>(_, _, _) returned found { found == some(piano) })
+      and booked.request.piano_id == piano.id
+      and booked.request.class == piano.class
+      and booked.request.starts_at == new.starts_at
+      and (any calendar.date_of(at) returned day {
+        at == new.starts_at and day == booked.request.day
+      })
+  }
+
+  // It's decided on the diary that was read for it, and by the clock.
+  claim before booking.decide(request, diary, now) {
+    (any read_diary(_, _, _, asked) returned stored { asked == request and stored == diary })
+      and last Clock.now returned now
+  }
+
   piano = error.found(tx.find<Piano>(access.visible_pianos(manager.person()), new.piano_id))
   day = calendar.date_of(new.starts_at)
   request = Request { piano_id: piano.id, class: piano.class, starts_at: new.starts_at, day }
@@ -95,11 +119,17 @@ fn add_visit(manager: Manager, edit tx: Tx, piano: Piano, booked: Booking) -> Vi
 data Assignment is Json { tuner_id: Int }
 
 fn assign_tuner(dispatcher: Dispatcher, edit tx: Tx, id: Int, chosen: Assignment) -> Visit {
+  claim if succeeds {
+    result.status == :assigned and result.tuner_id == some(chosen.tuner_id)
+  }
+
+  tuner_id = chosen.tuner_id
+
   // Writing the tuner's row makes their assignments take turns. So the loser of a race is run again
   // and told `tuner_busy`, rather than being stopped by the constraint with no reason given.
-  tuner_id = tx.execute_one<Int>("""
+  _ = tx.execute_one<Int>("""
     update {access.all_accounts(dispatcher)} set name = name
-    where id = {chosen.tuner_id} and role = 'tuner' returning id
+    where id = {tuner_id} and role = 'tuner' returning id
     """)
     else fail error.new(404, "There's no such tuner.", code: "no_such_tuner")
 
@@ -119,19 +149,50 @@ fn assign_tuner(dispatcher: Dispatcher, edit tx: Tx, id: Int, chosen: Assignment
 }
 
 fn check_in(person: Person, edit tx: Tx, id: Int) -> Visit {
+  claim if succeeds { result.status == :attended and is_its_tuner(person, result) }
+
   change_visit(person, edit tx, id, :check_in)
 }
 
 fn record_readings(person: Person, edit tx: Tx, id: Int, readings: Readings) -> Visit {
+  claim if succeeds {
+    is_its_tuner(person, result)
+      and result.pitch_before == some(readings.pitch_before)
+      and result.pitch_after == some(readings.pitch_after)
+  }
+
   change_visit(person, edit tx, id, :record(readings))
 }
 
+spec fn is_its_tuner(person: Person, visit: Visit) -> Bool {
+  person.job is :tuner(id) and visit.tuner_id == some(id)
+}
+
 fn cancel_visit(person: Person, edit tx: Tx, id: Int) -> Visit {
+  claim if succeeds { result.status == :canceled }
+
   change_visit(person, edit tx, id, :cancel)
 }
 
 // Every change to a booked visit goes through here.
 fn change_visit(person: Person, edit tx: Tx, id: Int, action: Action) -> Visit {
+  // What's saved is what `Visit.after` made of the stored visit, for this caller and this action.
+  claim before Tx.save<Visits, sql.Everyone, Visit>(_, _, stored, saved) {
+    (any Tx.find<Visit>(_, _, _) returned found { found == some(stored) })
+      and (any Visit.after(visit, by, taken, _) returned decided {
+        visit == stored and by == person.job and taken == action and decided == saved
+      })
+  }
+
+  claim before Visit.after(_, _, _, now) { last Clock.now returned now }
+
+  // The reply is what was saved, and nothing else is written.
+  claim if succeeds {
+    any Tx.save<Visits, sql.Everyone, Visit>(_, _, _, saved) returned _ { saved == result }
+  }
+
+  claim never uses Db.write except [Tx.save]
+
   visits = access.changeable_visits(person)
   before = error.found(tx.find<Visit>(visits, id))
   after = before.after(person.job, action, Clock.now()) catch reason {
