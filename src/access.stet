@@ -218,7 +218,10 @@ pub type Visits {}
 
 Visits is tables.Shared {
   name = "visit"
-  fixed = ["venue_id", "room_id", "piano_id", "class", "contract_id", "day", "starts_at", "ends_at"]
+  fixed = [
+    "venue_id", "room_id", "piano_id", "class", "contract_id", "day", "starts_at", "ends_at",
+    "utc_offset",
+  ]
 }
 
 pub fn all_visits(_: Dispatcher) -> sql.Rows<Visits> { Visits.rows().read_only() }

@@ -11,3 +11,7 @@ pub fn zone_from_settings() -> Zone {
 }
 
 pub fn date_of(moment: Moment) -> Date { settings.Given<Zone>.get().to_local(moment).date }
+
+pub fn utc_offset_at(moment: Moment) -> Duration {
+  Duration.from_seconds(settings.Given<Zone>.get().offset_at(moment).seconds)
+}

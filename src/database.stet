@@ -160,5 +160,24 @@ pub Migrations is db.Schema {
       "visit",
       "old.status not in ('completed', 'canceled') or new.status = old.status",
     ),
+    // A visit keeps the offset from UTC that decided its day, since TIME_ZONE may change. One that
+    // an older build booked has none, so its day may be that of any zone from -12:00 to +14:00.
+    db.step(
+      "tie_visit_to_its_start",
+      """
+        alter table visit
+          add column utc_offset interval,
+          add constraint on_its_day check (day
+            between ((starts_at at time zone 'UTC') + coalesce(utc_offset, '-12 hours'))::date
+            and ((starts_at at time zone 'UTC') + coalesce(utc_offset, '14 hours'))::date) not valid,
+          add constraint lasts_as_its_class_does check (ends_at - starts_at
+            = case class when 'concert' then interval '2 hours' else interval '90 minutes' end)
+            not valid
+        """,
+    ),
+    db.step(
+      "validate_visit_starts",
+      "alter table visit validate constraint on_its_day, validate constraint lasts_as_its_class_does",
+    ),
   ]
 }

@@ -2,8 +2,11 @@
 import keys
 import sql
 import server/db
-import server/scenarios
+import server/scenarios { kill, start }
 import server/test_db
+import /src/database
+import /src/main
+import /src/tuning { Class }
 import ./helpers { add_tuner, assign, book, cancel, check_in, march, open_hall, with_server }
 
 with scenarios
@@ -38,11 +41,15 @@ test "the database refuses a write that breaks a rule" {
     expect failure_of("update contract set ordinary_tunings = 2, concert_tunings = 1") is none
     expect_broken("within_allowance", "update contract set ordinary_tunings = 1")
     expect_broken("within_allowance", "update contract set concert_tunings = 0")
-    expect_broken("contract_in_force", "update visit set day = '2028-01-01' where id = 2")
+    expect_broken("contract_in_force", "update contract set starts_on = '2027-03-03'")
+    expect_broken("contract_in_force", "update contract set ends_on = '2027-03-02'")
     expect_broken("quiet window", "update quiet_window set ends_at = '2027-03-02T10:59:00Z'")
     expect_broken(
       "one_tuning_per_room",
-      "update visit set starts_at = '2027-03-02T10:29:00Z' where id = 2",
+      """
+        update visit set day = '2027-03-02',
+          starts_at = '2027-03-02T10:29:00Z', ends_at = '2027-03-02T11:59:00Z' where id = 2
+        """,
     )
     expect_broken(
       "one_visit_per_tuner",
@@ -55,5 +62,101 @@ test "the database refuses a write that breaks a rule" {
     )
     _ = cancel(hall.manager, 3)
     expect_broken("endings_are_final", "update visit set status = 'requested' where id = 4")
+  })
+}
+
+// Copies the first visit to another time.
+fn another_visit(
+  day: Str,
+  starts_at: Str,
+  length: Duration,
+  utc_offset: Duration?,
+) -> sql.Statement {
+  """
+    insert into visit
+      (venue_id, room_id, piano_id, class, contract_id, day, starts_at, ends_at, utc_offset)
+    select venue_id, room_id, piano_id, class, contract_id, {day}::text::date,
+      {starts_at}::text::timestamptz, {starts_at}::text::timestamptz + {length}, {utc_offset}
+    from visit where id = 1
+    """
+}
+
+test "the database ties a visit's length to its class" {
+  (class, length, other_length) = each((Class.ordinary, 90m, 2h), (Class.concert, 2h, 90m))
+  with_server(() => {
+    hall = open_hall()
+    _ = book(
+      hall.manager,
+      if class == :concert { hall.grand } else { hall.upright },
+      march(2, "09:00"),
+    )
+    for wrong in [length - 1s, length + 1s, other_length] {
+      expect_broken("lasts_as_its_class", another_visit("2027-03-03", march(3, "09:00"), wrong, 0h))
+    }
+
+    expect failure_of(another_visit("2027-03-03", march(3, "09:00"), length, 0h)) is none
+  })
+}
+
+test "the database ties a visit's day to its start" {
+  with_server(() => {
+    hall = open_hall(ordinary: 9)
+    _ = book(hall.manager, hall.upright, march(2, "09:00"))
+
+    // Each has the start, its offset from UTC, and the first and last days that it may be on.
+    cases: List<(Text, Duration?, Int, Int)> = [
+      (march(10, "04:59"), -5h, 9, 9),
+      (march(12, "05:00"), -5h, 12, 12),
+      (march(14, "15:00"), 9h, 15, 15),
+      (march(16, "09:59"), none, 15, 16),
+      (march(18, "12:00"), none, 18, 19),
+    ]
+    for (starts_at, offset, first, last) in cases {
+      for wrong in [first - 1, last + 1] {
+        expect_broken("on_its_day", another_visit("2027-03-{wrong}", starts_at, 90m, offset))
+      }
+
+      expect failure_of(another_visit("2027-03-{first}", starts_at, 90m, offset)) is none
+    }
+
+    expect_broken("contract_in_force", another_visit("2028-01-01", "2028-01-01T09:00:00Z", 90m, 0h))
+  })
+}
+
+test "a booking keeps the offset at its start, and outlasts a change of zone" {
+  with_server(() => {
+    kill()
+    start(["TIME_ZONE=America/New_York"])
+    hall = open_hall()
+
+    // The clocks go forward on March 14.
+    expect book(hall.manager, hall.upright, march(13, "04:30")).text_at("day") == "2027-03-12"
+    expect book(hall.manager, hall.upright, march(15, "04:30")).text_at("day") == "2027-03-15"
+    expect test_db.rows("select utc_offset::text from visit order by id")
+      == [[some("-05:00:00")], [some("-04:00:00")]]
+
+    kill()
+    start(["TIME_ZONE=Asia/Tokyo"])
+    expect assign(1, add_tuner("tom").id).text_at("day") == "2027-03-12"
+  })
+}
+
+const first_release: Sql = """
+  insert into venue (name) values ('Elm School');
+  insert into room (venue_id, name) values (1, 'Gym');
+  insert into piano (venue_id, room_id, name, class) values (1, 1, 'Upright', 'ordinary');
+  insert into contract (venue_id, starts_on, ends_on, ordinary_tunings, concert_tunings)
+    values (1, '2027-01-01', '2027-12-31', 1, 0);
+  insert into visit (venue_id, room_id, piano_id, class, contract_id, day, starts_at, ends_at)
+    values (1, 1, 1, 'ordinary', 1, '2027-03-01', '2027-03-02T04:00:00Z', '2027-03-02T05:30:00Z')
+  """
+
+test "a visit that the first release booked can still be worked on" {
+  test_db.run(main.main, database.Migrations.steps[..14], inserts: [first_release], () => {
+    tom = add_tuner("tom")
+    _ = assign(1, tom.id)
+    scenarios.move_clock(24h)
+    _ = check_in(tom.client, 1)
+    expect helpers.record(tom.client, 1).text_at("day") == "2027-03-01"
   })
 }
