@@ -179,5 +179,32 @@ pub Migrations is db.Schema {
       "validate_visit_starts",
       "alter table visit validate constraint on_its_day, validate constraint lasts_as_its_class_does",
     ),
+    // A visit's row is its draw on the allowance. With `endings_are_final`, these leave canceling
+    // as the only way to give that back, and no way to draw it again or from elsewhere.
+    db_rules.on_delete("visit_is_kept", "visit", "false"),
+    db_rules.on_update(
+      "booking_is_final",
+      "visit",
+      """
+        (new.venue_id, new.room_id, new.piano_id, new.class, new.contract_id)
+          = (old.venue_id, old.room_id, old.piano_id, old.class, old.contract_id)
+        and (new.day, new.starts_at, new.ends_at) = (old.day, old.starts_at, old.ends_at)
+        """,
+    ),
+    // Readings belong to a completed visit, so these put a check-in by its tuner before them.
+    db_rules.on_insert("visit_starts_as_a_request", "visit", "new.status = 'requested'"),
+    db_rules.on_update(
+      "status_moves_forward",
+      "visit",
+      """
+        new.status in (old.status, 'canceled') or (old.status, new.status)
+          in (('requested', 'assigned'), ('assigned', 'attended'), ('attended', 'completed'))
+        """,
+    ),
+    db_rules.on_update(
+      "tuner_changes_by_assignment",
+      "visit",
+      "new.status = 'assigned' or new.tuner_id is not distinct from old.tuner_id",
+    ),
   ]
 }

@@ -7,7 +7,9 @@ import server/test_db
 import /src/database
 import /src/main
 import /src/tuning { Class }
-import ./helpers { add_tuner, assign, book, cancel, check_in, march, open_hall, with_server }
+import ./helpers {
+  add_contract, add_piano, add_tuner, assign, book, cancel, check_in, march, open_hall, with_server,
+}
 
 with scenarios
 with Keys, keys.KeyChecks = helpers.fake_keys()
@@ -62,6 +64,72 @@ test "the database refuses a write that breaks a rule" {
     )
     _ = cancel(hall.manager, 3)
     expect_broken("endings_are_final", "update visit set status = 'requested' where id = 4")
+  })
+}
+
+test "the database lets nothing but canceling give a tuning back" {
+  with_server(() => {
+    hall = open_hall()
+    spare = add_piano(hall.foyer, "Spare", :ordinary)
+    next_year = add_contract(hall.venue, "2028-01-01", 3, 3).int_at("id")
+    _ = book(hall.manager, hall.upright, march(2, "09:00"))
+
+    expect_broken("visit_is_kept", "delete from visit")
+    expect_broken("booking_is_final", "update visit set piano_id = {spare}")
+    expect_broken(
+      "booking_is_final",
+      """
+        update visit set piano_id = {hall.grand}, room_id = {hall.stage}, class = 'concert',
+          ends_at = starts_at + interval '2 hours'
+        """,
+    )
+    expect_broken(
+      "booking_is_final",
+      """
+        update visit set contract_id = {next_year}, day = '2028-03-02',
+          starts_at = '2028-03-02T09:00:00Z', ends_at = '2028-03-02T10:30:00Z'
+        """,
+    )
+    expect hall.used() == (1, 0)
+    expect failure_of("update visit set status = 'canceled'") is none and hall.used() == (0, 0)
+  })
+}
+
+test "the database keeps a visit to its piano's class, and its venue's contract" {
+  with_server(() => {
+    (oak, elm) = (open_hall(), open_hall("Elm"))
+    _ = book(oak.manager, oak.upright, march(2, "09:00"))
+    expect_broken("visit_venue_id_contract_id", "update visit set contract_id = {elm.contract}")
+    expect_broken("visit_venue_id_piano_id", "update piano set class = 'concert'")
+    expect_broken(
+      "visit_venue_id_piano_id",
+      "update visit set piano_id = {elm.upright}, room_id = {elm.foyer}",
+    )
+    expect_broken("quiet_window_venue_id_room_id", "update quiet_window set room_id = {oak.stage}")
+  })
+}
+
+test "the database takes readings only after a check-in, and keeps the tuner who made it" {
+  with_server(() => {
+    (hall, tom, una) = (open_hall(), add_tuner("tom").id, add_tuner("una").id)
+    _ = assign(book(hall.manager, hall.upright, march(2, "09:00")).int_at("id"), tom)
+    readings: sql.Statement =
+      "update visit set status = 'completed', pitch_before = 437, pitch_after = 440"
+    expect_broken("status_moves_forward", readings)
+    expect_broken("tuner_changes_by", "update visit set status = 'attended', tuner_id = {una}")
+    expect_broken(
+      "visit_starts_as_a_request",
+      """
+        insert into visit (venue_id, room_id, piano_id, class, contract_id, day, starts_at, ends_at,
+          status, tuner_id, pitch_before, pitch_after)
+        select venue_id, room_id, piano_id, class, contract_id, day, ends_at,
+          ends_at + interval '90 minutes', 'completed', tuner_id, 437, 440 from visit
+        """,
+    )
+
+    expect failure_of("update visit set status = 'attended'") is none
+    expect_broken("status_moves_forward", "update visit set status = 'assigned'")
+    expect failure_of(readings) is none
   })
 }
 
