@@ -1,175 +1,233 @@
-// Compares the server with a plain list of visits, written from the spec's words. Times are whole
-// hours from midnight on 2027-03-02. One contract ends on that day, and the next starts on March 3.
+// Takes the same steps on the server and on the plain model in rota.tests, and compares them after
+// each one. The firm is in New York, where midnight comes five hours after UTC's.
+import json { Json }
 import keys
 import time
-import server/scenarios { move_clock }
+import server/scenarios { Reply, TestClient, kill, move_clock, start }
+import /src/tuning { Class }
 import ./helpers {
   User, add_contract, add_manager, add_piano, add_room, add_tuner, add_venue, assign, book, cancel,
   check_in, dispatcher, promise, record, with_server,
 }
+import ./rota { Contract, Entry, Person, Piano, Room, Rota, Venue, Window }
 
 with scenarios
 with Keys, keys.KeyChecks = helpers.fake_keys()
 
-// The grand and the upright share the stage, which is quiet from hour 22 until hour 26.
-table Piano | is_concert: Bool | room: Int | minutes: Int {
-  grand     | true             | 1         | 120
-  upright   | false            | 1         | 90
-  spinet    | false            | 2         | 90
-}
+type Hour = Int where 20 <= it <= 27
+type Hours = Int where 1 <= it <= 4
+type Pick = Int where 0 <= it <= 5  // counts back from the newest visit or window
+type Tuner = Person where it.is_tuner
 
-type Hour = Int where 21 <= it <= 26
-type Pick = Int where 0 <= it <= 5
-type Tuner = tom | una
+// If a step names nobody, it's taken by the visit's own tuner or manager.
+type Step =
+  | book(Piano, Hour)
+  | assign(Pick, Tuner)
+  | check_in(Pick, Person?)
+  | record(Pick, Person?)
+  | cancel(Pick, Person?)
+  | promise(Room, Hour, Hours)
+  | withdraw(Pick, Person?)
+  | wait(Hours)
 
-// `work` has the tuner check in and then record readings.
-type Step = book(Piano, Hour) | assign(Pick, Tuner) | work(Pick, Tuner) | cancel(Pick) | pass_a_day
 type Steps = List<Step> where it.size <= 24
 
-data Entry {
-  id: Int,
-  piano: Piano,
-  hour: Int,
-  tuner: Tuner? = none,
-  is_done: Bool = false,
-  is_canceled: Bool = false,
+fn moment_at(hour: Int) -> Moment {
+  time.Date { year: 2027, month: 3, day: 2 }.start_of_day() + 1h * (hour + 5)
 }
 
-data Model { entries: List<Entry> = [], now: Int = 1 }
+fn at(hour: Int) -> Text { time.format(moment_at(hour)) }
 
-fn contract_at(hour: Int) -> Int {
-  if hour < 24 { 0 } else { 1 }
+// The server's ids, in the order of the model's tables.
+data World {
+  rota: Rota,
+  people: List<User>,
+  rooms: List<Int>,
+  pianos: List<Int>,
+  contracts: List<Int>,
 }
-
-fn Entry.clashes_with(self, other: Entry) -> Bool {
-  not other.is_canceled
-    and other.id != @id
-    and max(@hour, other.hour) * 60
-      < min(@hour * 60 + @piano.minutes, other.hour * 60 + other.piano.minutes)
-}
-
-// Each contract allows two ordinary tunings and one concert tuning.
-fn Model.left(self, contract: Int, is_concert: Bool) -> Int {
-  (if is_concert { 1 } else { 2 }) - @entries.count(entry => {
-    not entry.is_canceled
-      and contract_at(entry.hour) == contract
-      and entry.piano.is_concert == is_concert
-  })
-}
-
-fn Model.can_book(self, new: Entry) -> Bool {
-  new.hour > @now
-    and @left(contract_at(new.hour), new.piano.is_concert) > 0
-    and (not new.piano.is_concert or 22 <= new.hour <= 24)
-    and not @entries.any(other => other.piano.room == new.piano.room and new.clashes_with(other))
-}
-
-fn Model.untuned(self) -> List<Piano> {
-  Piano.all.filter(piano => {
-    not @entries.any(
-      entry => entry.is_done
-        and entry.piano == piano
-        and contract_at(entry.hour) == contract_at(@now)
-    )
-  })
-}
-
-fn at(hour: Int) -> Text {
-  time.format(time.Date { year: 2027, month: 3, day: 2 }.start_of_day() + 1h * hour)
-}
-
-data World { manager: User, tuners: List<User>, pianos: List<Int> }
 
 fn set_up() -> World {
-  venue = add_venue("Oak Hall")
-  manager = add_manager("ann", venue)
-  rooms = [add_room(venue, "Stage"), add_room(venue, "Foyer")]
-  for starts_on in ["2026-03-03", "2027-03-03"] { _ = add_contract(venue, starts_on, 2, 1) }
-  _ = promise(manager.client, rooms[0], at(22), at(26))
-  pianos = Piano.all.map(piano => {
-    add_piano(
-      rooms[piano.room - 1],
-      piano.name,
-      if piano.is_concert { :concert } else { :ordinary },
-    )
-  })
+  kill()
+  start(["TIME_ZONE=America/New_York"])
+  venues = Venue.all.map(venue => add_venue(venue.name))
+  rooms = Room.all.map(room => add_room(venues[Int(room.venue)], room.name))
+  var world = World {
+    rota: Rota { now: 19 },
+    people: Person.all.map(person => {
+      if person.manages is some(venue) { return add_manager(person.name, venues[Int(venue)]) }
+      if person.is_tuner { add_tuner(person.name) } else { User { id: 1, client: dispatcher() } }
+    }),
+    rooms,
+    pianos: Piano.all.map(piano => {
+      class = if piano.is_concert { Class.concert } else { :ordinary }
+      add_piano(rooms[Int(piano.room)], piano.name, class)
+    }),
+    contracts: Contract.all.map(year => {
+      starts_on = "{2026 + year.day}-03-03"
+      add_contract(venues[Int(year.venue)], starts_on, year.ordinary, year.concert).int_at("id")
+    }),
+  }
 
-  move_clock(16h)
-  World { manager, tuners: [add_tuner("tom"), add_tuner("una")], pianos }
+  move_clock(moment_at(world.rota.now) + 1s - Clock.now())
+  for room in Room.all { world.take_step(:promise(room, 22, 4)) }
+  world
 }
 
-fn Model.take_step(edit self, world: World, step: Step) {
+fn manager_of(venue: Venue) -> Person {
+  if venue == :oak { :ann } else { :bo }
+}
+
+fn World.client(self, person: Person) -> TestClient { @people[Int(person)].client }
+
+// Checks a reply against the model's reasons to refuse, and returns whether it succeeded.
+fn agrees(reply: Reply, success: Int, reasons: [Text]) -> Bool {
+  has_code = reply.status() == 409 and reply.body.contains(`"code"`)
+  outcome = if has_code { reply.text_at("code") } else { "{reply.status()}" }
+  if reasons.is_empty() { expect outcome == "{success}" } else { expect reasons.has(outcome) }
+  reasons.is_empty()
+}
+
+fn index_of(pick: Pick, size: Int) -> Int? {
+  if size == 0 { none } else { size - 1 - pick % size }
+}
+
+fn World.take_step(edit self, step: Step) {
   match step {
     :book(piano, hour) => {
-      reply = book(world.manager.client, world.pianos[Int(piano)], at(hour))
-      is_allowed = @can_book(Entry { id: 0, piano, hour })
-      expect reply.status() == if is_allowed { 201 } else { 409 }
-      if is_allowed { @entries.push(Entry { id: reply.int_at("id"), piano, hour }) }
-    }
-    :assign(pick, tuner) => if not @entries.is_empty() {
-      entry = @entries[pick % @entries.size]
-      is_allowed = not entry.is_done
-        and not entry.is_canceled
-        and not @entries.any(other => other.tuner == some(tuner) and entry.clashes_with(other))
-      expect assign(entry.id, world.tuners[Int(tuner)].id).status()
-        == if is_allowed { 200 } else { 409 }
-      if is_allowed { @entries[pick % @entries.size].tuner = tuner }
-    }
-    :work(pick, tuner) => if not @entries.is_empty() {
-      (entry, client) = (@entries[pick % @entries.size], world.tuners[Int(tuner)].client)
-      expected = if entry.tuner != some(tuner) {
-        404
-      } else if entry.is_canceled or entry.hour > @now {
-        409
-      } else {
-        200
+      new = Entry { id: 0, piano, hour }
+      reply = book(@client(manager_of(new.venue())), @pianos[Int(piano)], at(hour))
+      if agrees(reply, 201, @rota.why_not_book(new)) {
+        @rota.entries.push(Entry { ..new, id: reply.int_at("id") })
       }
-
-      _ = check_in(client, entry.id)
-      expect record(client, entry.id).status() == expected
-      if expected == 200 { @entries[pick % @entries.size].is_done = true }
     }
-    :cancel(pick) => if not @entries.is_empty() {
-      edit entry = @entries[pick % @entries.size]
-      is_allowed = not entry.is_done and not entry.is_canceled
-      expect cancel(world.manager.client, entry.id).status() == if is_allowed { 200 } else { 409 }
-      if is_allowed { entry.is_canceled = true }
+    :assign(pick, tuner) => {
+      i = index_of(pick, @rota.entries.size) else return
+      entry = @rota.entries[i]
+      if agrees(assign(entry.id, @people[Int(tuner)].id), 200, @rota.why_not_assign(entry, tuner)) {
+        @rota.entries[i] = Entry { ..entry, stage: :assigned, tuner }
+      }
     }
-    :pass_a_day => {
-      move_clock(24h)
-      @now += 24
+    :check_in(pick, who) => {
+      i = index_of(pick, @rota.entries.size) else return
+      entry = @rota.entries[i]
+      by = who else entry.tuner else :tom
+      if agrees(check_in(@client(by), entry.id), 200, @rota.why_not_check_in(entry, by)) {
+        @rota.entries[i].stage = :attended
+      }
+    }
+    :record(pick, who) => {
+      i = index_of(pick, @rota.entries.size) else return
+      entry = @rota.entries[i]
+      (by, pitch) = (who else entry.tuner else :tom, (entry.pitch else 430) + 1)
+      reply = record(@client(by), entry.id, "{pitch}", "{pitch + 5}")
+      if agrees(reply, 200, rota.why_not_record(entry, by)) {
+        @rota.entries[i] = Entry { ..entry, stage: :completed, pitch }
+      }
+    }
+    :cancel(pick, who) => {
+      i = index_of(pick, @rota.entries.size) else return
+      entry = @rota.entries[i]
+      by = who else manager_of(entry.venue())
+      if agrees(cancel(@client(by), entry.id), 200, rota.why_not_cancel(entry, by)) {
+        @rota.entries[i].stage = :canceled
+      }
+    }
+    :promise(room, from, hours) => {
+      until = from + hours
+      reply = promise(@client(manager_of(room.venue)), @rooms[Int(room)], at(from), at(until))
+      @rota.windows.push(Window { id: reply.int_at("id"), room, from, until })
+    }
+    :withdraw(pick, who) => {
+      i = index_of(pick, @rota.windows.size) else return
+      window = @rota.windows[i]
+      by = who else manager_of(window.room.venue)
+      reply = @client(by).delete("/quiet-windows/{window.id}")
+      if agrees(reply, 204, @rota.why_not_withdraw(window, by)) { _ = @rota.windows.remove(i) }
+    }
+    :wait(hours) => {
+      move_clock(1h * hours)
+      @rota.now += hours
     }
   }
 }
 
-fn Model.compare(self) {
-  contracts = dispatcher().get("/contracts")
-  for contract in 0..2 {
-    expect contracts.int_at("items.{contract}.ordinary_used") == 2 - @left(contract, false)
-    expect contracts.int_at("items.{contract}.concert_used") == 1 - @left(contract, true)
-  }
+// ## What the server shows
 
-  report = dispatcher().get("/reports/untuned")
-  untuned = @untuned()
-  is_listed = untuned.any(piano => @left(contract_at(@now), piano.is_concert) > 0)
-  expect report.int_at("items.size") == if is_listed { 1 } else { 0 }
-  if not is_listed { return }
+data ShownContract is Json { ordinary_used: Int, concert_used: Int }
+data ShownWindow is Json { id: Int }
+data ShownPiano is Json { name: Text, is_booked: Bool }
 
-  expect report.int_at("items.0.pianos.size") == untuned.size
-  for i, piano in untuned {
-    expect report.text_at("items.0.pianos.{i}.name") == piano.name
+data ShownVisit is Json {
+  id: Int,
+  contract_id: Int,
+  status: Text,
+  tuner_id: Int?,
+  pitch_before: F64?,
+  pitch_after: F64?,
+}
+
+data ShownVenue is Json {
+  contract_id: Int,
+  ordinary_left: Int,
+  concert_left: Int,
+  covers_all: Bool,
+  pianos: List<ShownPiano>,
+}
+
+fn listed<T: Json + Owned>(client: TestClient, path: Str) -> List<T> {
+  json.decode<List<T>>(client.get(path).json_at("items"))
+}
+
+fn World.shown_visit(self, entry: Entry) -> ShownVisit {
+  ShownVisit {
+    id: entry.id,
+    contract_id: @contracts[Int(entry.contract() else panic("it was booked under one"))],
+    status: entry.stage.name,
+    tuner_id: entry.tuner.map(tuner => @people[Int(tuner)].id),
+    pitch_before: entry.pitch.map(pitch => F64(pitch)),
+    pitch_after: entry.pitch.map(pitch => F64(pitch + 5)),
   }
 }
 
-// The first day's steps come before any visit has started, so that there's something to work on.
-test "the server agrees with a plain list of visits" (first_day: Steps, later: Steps) {
-  set_time_limit(5m)
+fn World.compare(self) {
+  expect listed<ShownContract>(dispatcher(), "/contracts")
+    == Contract.all.map(year => ShownContract {
+      ordinary_used: year.ordinary - @rota.left(year, false),
+      concert_used: year.concert - @rota.left(year, true),
+    })
+
+  expect listed<ShownVenue>(dispatcher(), "/reports/untuned")
+    == @rota.reported().map(year => ShownVenue {
+      contract_id: @contracts[Int(year)],
+      ordinary_left: @rota.left(year, false),
+      concert_left: @rota.left(year, true),
+      covers_all: @rota.covers_all(year),
+      pianos: @rota.untuned(year)
+        .map(piano => ShownPiano { name: piano.name, is_booked: @rota.is_booked(year, piano) }),
+    })
+
+  expect listed<ShownWindow>(dispatcher(), "/quiet-windows")
+    == @rota.windows.sorted_by(window => window.from).map(window => ShownWindow { id: window.id })
+
+  for person in Person.all {
+    seen = @rota.entries.filter(entry => person.sees(entry)).sorted_by(entry => entry.hour)
+    expect listed<ShownVisit>(@client(person), "/visits") == seen.map(entry => @shown_visit(entry))
+  }
+}
+
+fn play(steps: [Step]) {
   with_server(() => {
-    world = set_up()
-    var model = Model {}
-    for step in first_day.filter(step => step != :pass_a_day) + [Step.pass_a_day] + later {
-      model.take_step(world, step)
-      model.compare()
+    var world = set_up()
+    for step in steps {
+      world.take_step(step)
+      world.compare()
     }
   })
+}
+
+// The early steps come before any visit has started, so that there's something to work on.
+test "the server agrees with a plain list of visits" (early: Steps, later: Steps) {
+  set_time_limit(5m)
+  play(early.filter(step => step is not :wait(_)) + [Step.wait(4)] + later)
 }

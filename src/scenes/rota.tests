@@ -1,0 +1,180 @@
+// A plain model of the rota, written from the spec's words, which shares no code with the server.
+// Times are whole hours from the firm's midnight on 2027-03-02, which is day 0.
+pub type Venue = oak | elm
+
+pub table Room | venue: Venue {
+  stage        | :oak
+  foyer        | :oak
+  gym          | :elm
+}
+
+pub table Piano  | room: Room | is_concert: Bool | minutes: Int {
+  grand          | :stage     | true             | 120
+  upright        | :stage     | false            | 90
+  baby_grand     | :foyer     | true             | 120
+  spinet         | :foyer     | false            | 90
+  school_grand   | :gym       | true             | 120
+  school_upright | :gym       | false            | 90
+}
+
+// Both venues' contracts end on day 0, and only Oak has renewed.
+pub table Contract | venue: Venue | day: Int | ordinary: Int | concert: Int {
+  oak_old          | :oak         | 0        | 3             | 1
+  elm_old          | :elm         | 0        | 1             | 2
+  oak_new          | :oak         | 1        | 2             | 3
+}
+
+pub table Person | manages: Venue? | is_tuner: Bool {
+  ann            | :oak            | false
+  bo             | :elm            | false
+  tom            | none            | true
+  una            | none            | true
+  dispatcher     | none            | false
+}
+
+pub type Stage = requested | assigned | attended | completed | canceled
+
+pub data Entry {
+  id: Int,
+  piano: Piano,
+  hour: Int,
+  stage: Stage = :requested,
+  tuner: Person? = none,
+  pitch: Int? = none,
+}
+
+pub data Window { id: Int, room: Room, from: Int, until: Int }
+
+// The time is a moment after the hour `now`.
+pub data Rota { entries: List<Entry> = [], windows: List<Window> = [], now: Int }
+
+pub fn contract_at(venue: Venue, hour: Int) -> Contract? {
+  Contract.all.first_where(
+    contract => contract.venue == venue and contract.day == min(hour / 24, 1)
+  )
+}
+
+pub fn Entry.venue(self) -> Venue { @piano.room.venue }
+
+pub fn Entry.contract(self) -> Contract? { contract_at(@venue(), @hour) }
+
+fn Entry.last_minute(self) -> Int { @hour * 60 + @piano.minutes }
+
+fn Entry.clashes_with(self, other: Entry) -> Bool {
+  other.stage != :canceled
+    and other.id != @id
+    and max(@hour, other.hour) * 60 < min(@last_minute(), other.last_minute())
+}
+
+fn Entry.has_its_quiet(self, windows: [Window]) -> Bool {
+  not @piano.is_concert or windows.any(window => {
+    window.room == @piano.room and window.from <= @hour and @last_minute() <= window.until * 60
+  })
+}
+
+pub fn Person.sees(self, entry: Entry) -> Bool {
+  self == :dispatcher or @manages == some(entry.venue()) or entry.tuner == some(self)
+}
+
+fn Rota.draws(self, contract: Contract) -> List<Entry> {
+  @entries.filter(entry => entry.stage != :canceled and entry.contract() == some(contract))
+}
+
+pub fn Rota.left(self, contract: Contract, is_concert: Bool) -> Int {
+  (if is_concert { contract.concert } else { contract.ordinary })
+    - @draws(contract).count(entry => entry.piano.is_concert == is_concert)
+}
+
+// ## Refusals
+// Each function lists every reason that applies, as a 409's code or else as a status.
+
+fn those_that_apply(reasons: [(Str, Bool)]) -> List<Text> {
+  reasons.filter(reason => reason.1).map(reason => "{reason.0}")
+}
+
+pub fn Rota.why_not_book(self, new: Entry) -> List<Text> {
+  contract = new.contract()
+  those_that_apply([
+    ("in_the_past", new.hour <= @now),
+    ("no_contract", contract is none),
+    ("allowance_spent", contract is some(year) and @left(year, new.piano.is_concert) <= 0),
+    ("not_quiet", not new.has_its_quiet(@windows)),
+    (
+      "room_taken",
+      @entries.any(other => other.piano.room == new.piano.room and new.clashes_with(other)),
+    ),
+  ])
+}
+
+pub fn Rota.why_not_assign(self, entry: Entry, tuner: Person) -> List<Text> {
+  those_that_apply([
+    ("already_{entry.stage}", entry.stage is :attended | :completed | :canceled),
+    ("tuner_busy", @entries.any(other => other.tuner == some(tuner) and entry.clashes_with(other))),
+  ])
+}
+
+pub fn Rota.why_not_check_in(self, entry: Entry, by: Person) -> List<Text> {
+  if not by.sees(entry) { return ["404"] }
+  if not by.is_tuner { return ["403"] }
+  those_that_apply([
+    ("already_{entry.stage}", entry.stage != :assigned),
+    ("not_started", entry.hour > @now),
+  ])
+}
+
+pub fn why_not_record(entry: Entry, by: Person) -> List<Text> {
+  if not by.sees(entry) { return ["404"] }
+  if not by.is_tuner { return ["403"] }
+  those_that_apply([
+    ("not_attended", entry.stage == :assigned),
+    ("already_canceled", entry.stage == :canceled),
+  ])
+}
+
+pub fn why_not_cancel(entry: Entry, by: Person) -> List<Text> {
+  if not by.sees(entry) { return ["404"] }
+  if by.is_tuner { return ["403"] }
+  those_that_apply([
+    ("already_attended", entry.stage == :attended and by != :dispatcher),
+    ("already_{entry.stage}", entry.stage is :completed | :canceled),
+  ])
+}
+
+pub fn Rota.why_not_withdraw(self, window: Window, by: Person) -> List<Text> {
+  venue = by.manages else return ["403"]
+  if venue != window.room.venue { return ["404"] }
+  others = @windows.filter(other => other.id != window.id)
+  pending = @entries.filter(entry => entry.stage is not :completed | :canceled)
+  those_that_apply([("409", pending.any(entry => not entry.has_its_quiet(others)))])
+}
+
+// ## The report
+
+pub fn Rota.untuned(self, contract: Contract) -> List<Piano> {
+  Piano.all.filter(piano => {
+    piano.room.venue == contract.venue
+      and not @draws(contract).any(entry => entry.piano == piano and entry.stage == :completed)
+  })
+}
+
+pub fn Rota.is_booked(self, contract: Contract, piano: Piano) -> Bool {
+  @draws(contract).any(entry => entry.piano == piano)
+}
+
+pub fn Rota.reported(self) -> List<Contract> {
+  Venue.all.filter_map(venue => contract_at(venue, @now)).filter(contract => {
+    @untuned(contract).any(piano => @left(contract, piano.is_concert) > 0)
+  })
+}
+
+// Draws a tuning for each piano that still needs one, and sees whether they run out.
+pub fn Rota.covers_all(self, contract: Contract) -> Bool {
+  var left = [@left(contract, false), @left(contract, true)]
+  for piano in @untuned(contract) {
+    if not @is_booked(contract, piano) {
+      left[if piano.is_concert { 1 } else { 0 }] -= 1
+    }
+  }
+
+  left.all(tunings => tunings >= 0)
+}
