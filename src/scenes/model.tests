@@ -2,6 +2,7 @@
 // each one. The firm is in New York, where midnight comes five hours after UTC's.
 import json { Json }
 import keys
+import random { Rng }
 import time
 import server/scenarios { Reply, TestClient, kill, move_clock, start }
 import /src/tuning { Class }
@@ -45,6 +46,7 @@ data World {
   rooms: List<Int>,
   pianos: List<Int>,
   contracts: List<Int>,
+  outcomes: Set<Text> = Set(),
 }
 
 fn set_up() -> World {
@@ -81,10 +83,11 @@ fn manager_of(venue: Venue) -> Person {
 fn World.client(self, person: Person) -> TestClient { @people[Int(person)].client }
 
 // Checks a reply against the model's reasons to refuse, and returns whether it succeeded.
-fn agrees(reply: Reply, success: Int, reasons: [Text]) -> Bool {
+fn World.agrees(edit self, reply: Reply, success: Int, reasons: [Text]) -> Bool {
   has_code = reply.status() == 409 and reply.body.contains(`"code"`)
   outcome = if has_code { reply.text_at("code") } else { "{reply.status()}" }
   if reasons.is_empty() { expect outcome == "{success}" } else { expect reasons.has(outcome) }
+  @outcomes.add(outcome)
   reasons.is_empty()
 }
 
@@ -97,14 +100,18 @@ fn World.take_step(edit self, step: Step) {
     :book(piano, hour) => {
       new = Entry { id: 0, piano, hour }
       reply = book(@client(manager_of(new.venue())), @pianos[Int(piano)], at(hour))
-      if agrees(reply, 201, @rota.why_not_book(new)) {
+      if @agrees(reply, 201, @rota.why_not_book(new)) {
         @rota.entries.push(Entry { ..new, id: reply.int_at("id") })
       }
     }
     :assign(pick, tuner) => {
       i = index_of(pick, @rota.entries.size) else return
       entry = @rota.entries[i]
-      if agrees(assign(entry.id, @people[Int(tuner)].id), 200, @rota.why_not_assign(entry, tuner)) {
+      if @agrees(
+        assign(entry.id, @people[Int(tuner)].id),
+        200,
+        @rota.why_not_assign(entry, tuner),
+      ) {
         @rota.entries[i] = Entry { ..entry, stage: :assigned, tuner }
       }
     }
@@ -112,7 +119,7 @@ fn World.take_step(edit self, step: Step) {
       i = index_of(pick, @rota.entries.size) else return
       entry = @rota.entries[i]
       by = who else entry.tuner else :tom
-      if agrees(check_in(@client(by), entry.id), 200, @rota.why_not_check_in(entry, by)) {
+      if @agrees(check_in(@client(by), entry.id), 200, @rota.why_not_check_in(entry, by)) {
         @rota.entries[i].stage = :attended
       }
     }
@@ -121,7 +128,7 @@ fn World.take_step(edit self, step: Step) {
       entry = @rota.entries[i]
       (by, pitch) = (who else entry.tuner else :tom, (entry.pitch else 430) + 1)
       reply = record(@client(by), entry.id, "{pitch}", "{pitch + 5}")
-      if agrees(reply, 200, rota.why_not_record(entry, by)) {
+      if @agrees(reply, 200, rota.why_not_record(entry, by)) {
         @rota.entries[i] = Entry { ..entry, stage: :completed, pitch }
       }
     }
@@ -129,7 +136,7 @@ fn World.take_step(edit self, step: Step) {
       i = index_of(pick, @rota.entries.size) else return
       entry = @rota.entries[i]
       by = who else manager_of(entry.venue())
-      if agrees(cancel(@client(by), entry.id), 200, rota.why_not_cancel(entry, by)) {
+      if @agrees(cancel(@client(by), entry.id), 200, rota.why_not_cancel(entry, by)) {
         @rota.entries[i].stage = :canceled
       }
     }
@@ -143,7 +150,7 @@ fn World.take_step(edit self, step: Step) {
       window = @rota.windows[i]
       by = who else manager_of(window.room.venue)
       reply = @client(by).delete("/quiet-windows/{window.id}")
-      if agrees(reply, 204, @rota.why_not_withdraw(window, by)) { _ = @rota.windows.remove(i) }
+      if @agrees(reply, 204, @rota.why_not_withdraw(window, by)) { _ = @rota.windows.remove(i) }
     }
     :wait(hours) => {
       move_clock(1h * hours)
@@ -216,18 +223,67 @@ fn World.compare(self) {
   }
 }
 
-fn play(steps: [Step]) {
-  with_server(() => {
-    var world = set_up()
-    for step in steps {
-      world.take_step(step)
-      world.compare()
-    }
-  })
+fn play(steps: [Step]) -> World {
+  var world = set_up()
+  for step in steps {
+    world.take_step(step)
+    world.compare()
+  }
+
+  world
 }
 
 // The early steps come before any visit has started, so that there's something to work on.
 test "the server agrees with a plain list of visits" (early: Steps, later: Steps) {
   set_time_limit(5m)
-  play(early.filter(step => step is not :wait(_)) + [Step.wait(4)] + later)
+  steps = early.filter(step => step is not :wait(_)) + [Step.wait(4)] + later
+  with_server(() => { _ = play(steps) })
+}
+
+// ## Long runs
+// Short lists of steps seldom take one visit through all its stages, or spend an allowance.
+
+fn one_of<T: Copy>(edit rng: Rng, choices: [T]) -> T { choices[rng.below(choices.size)] }
+
+fn random_step(edit rng: Rng, now: Hour) -> Step {
+  (pick, hour) = (rng.below(6), min(now + rng.below(4), 27))
+  who: Person? = if rng.below(3) == 0 { one_of(edit rng, Person.all) } else { none }
+  match rng.below(20) {
+    0..=4 => :book(one_of(edit rng, Piano.all), hour)
+    5..=8 => :assign(pick, one_of(edit rng, [Person.tom, :una]))
+    9..=12 => :check_in(pick, who)
+    13..=15 => :record(pick, who)
+    16 | 17 => :cancel(pick, who)
+    18 => :promise(one_of(edit rng, Room.all), hour, 1 + rng.below(4))
+    else => :withdraw(pick, who)
+  }
+}
+
+fn busy_night(seed: Int) -> List<Step> {
+  var rng = random.new(u64(seed)), steps = List<Step>()
+  for now in 20..=27 {
+    steps.push(:wait(1))
+    for _ in 0..20 { steps.push(random_step(edit rng, now)) }
+  }
+
+  steps
+}
+
+type Seed = Int where 1 <= it <= 12
+
+test "the server agrees with the model through a busy night" (seed: Seed) {
+  set_time_limit(5m)
+  with_server(() => { _ = play(busy_night(seed)) })
+}
+
+test "a busy night meets every refusal, so the comparison isn't an idle one" {
+  set_time_limit(5m)
+  with_server(() => {
+    world = play(busy_night(0))
+    expect world.outcomes.keys().sorted() == [
+      "200", "201", "204", "403", "404", "409", "allowance_spent", "already_attended",
+      "already_canceled", "already_completed", "in_the_past", "no_contract", "not_attended",
+      "not_quiet", "not_started", "room_taken", "tuner_busy",
+    ]
+  })
 }

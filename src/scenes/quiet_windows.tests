@@ -2,8 +2,8 @@ import keys
 import tasks
 import server/scenarios
 import ./helpers {
-  add_manager, add_room, add_tuner, add_venue, book, cancel, dispatcher, march, open_hall, promise,
-  with_server,
+  add_manager, add_room, add_tuner, add_venue, assign, book, cancel, check_in, dispatcher, march,
+  open_hall, promise, record, with_server,
 }
 
 with scenarios
@@ -64,6 +64,20 @@ test "a window can't be withdrawn while a concert tuning needs it" {
     expect hall.manager.delete("/quiet-windows/{shorter}").status() == 409
     _ = cancel(hall.manager, visit)
     expect hall.manager.delete("/quiet-windows/{shorter}").status() == 204
+  })
+}
+
+test "a window is kept while the tuner is at work, and not once they've finished" {
+  with_server(() => {
+    (hall, tom) = (open_hall(), add_tuner("tom"))
+    visit = book(hall.manager, hall.grand, march(2, "09:00")).int_at("id")
+    _ = assign(visit, tom.id)
+    scenarios.move_clock(24h)
+    _ = check_in(tom.client, visit)
+    expect hall.manager.delete("/quiet-windows/{hall.window}").status() == 409
+
+    _ = record(tom.client, visit)
+    expect hall.manager.delete("/quiet-windows/{hall.window}").status() == 204
   })
 }
 
