@@ -1,6 +1,9 @@
 # Notes
 
 ## Open questions
+- **May a venue tell roughly how large the firm is?** Venues, accounts, rooms, pianos and contracts
+  are numbered in order, so the id of a manager's own shows how many the firm had entered before it,
+  though not whose. Only the dispatcher adds those, so they keep their short ids.
 - **Does "allowance left to cover them" mean all of a venue's untuned pianos, or any?** The report
   lists a venue if the allowance could cover at least one, and `covers_all` says whether it's enough
   for all of them.
@@ -24,6 +27,8 @@
 - A visit's date is the local date on which it starts, even if it ends after midnight. It's fixed
   when the visit is booked, so changing TIME_ZONE doesn't move it to another contract.
 - A visit can't be booked in the past.
+- A new visit or quiet window has a random id of 15 digits, so that a manager can't count other
+  venues' from their own. Those that start at the same time are listed in order of id.
 - A visit may start at the moment that another ends. No travel time is kept between a tuner's visits.
 - A visit that nobody attends keeps its tuning until someone cancels it.
 - A visit can't be moved. Cancel it, and book another.

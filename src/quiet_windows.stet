@@ -8,6 +8,7 @@ import server/row
 import server/row_ids { Id }
 import server/verbs { Verbs }
 import ./access { Manager, Person, Rooms }
+import ./ids
 import ./inputs { Paging, Time }
 import ./pianos { Room }
 
@@ -41,8 +42,8 @@ fn promise_window(manager: Manager, edit tx: Tx, new: NewWindow) -> Created<Quie
 
   room = error.found(tx.find<Room>(access.visible_rooms(manager.person()), new.room_id))
   Created(row.required(tx.execute_one<QuietWindow>("""
-    insert into {access.own_windows(manager)} (venue_id, room_id, starts_at, ends_at)
-    values ({room.venue_id}, {room.id}, {new.starts_at}, {new.ends_at}) returning *
+    insert into {access.own_windows(manager)} (id, venue_id, room_id, starts_at, ends_at)
+    values ({ids.new_id()}, {room.venue_id}, {room.id}, {new.starts_at}, {new.ends_at}) returning *
     """)))
 }
 

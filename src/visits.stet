@@ -10,6 +10,7 @@ import ./access { Dispatcher, Manager, Person, Pianos, Venues, Visits }
 import ./booking { Booking, Diary, Period, Refusal, Request }
 import ./calendar
 import ./contracts { Contract }
+import ./ids
 import ./inputs { Paging, Time }
 import ./pianos { Piano }
 import ./visit { Action, Readings, Status, Visit }
@@ -108,10 +109,10 @@ fn read_diary(person: Person, edit tx: Tx, piano: Piano, request: Request) -> Di
 fn add_visit(manager: Manager, edit tx: Tx, piano: Piano, booked: Booking) -> Visit {
   tx.execute_one<Visit>("""
     insert into {access.own_visits(manager)}
-      (venue_id, room_id, piano_id, class, contract_id, day, starts_at, ends_at, utc_offset)
-    values ({piano.venue_id}, {piano.room_id}, {booked.request.piano_id}, {booked.request.class},
-      {booked.contract_id}, {booked.request.day}, {booked.period.starts_at}, {booked.period.ends_at},
-      {calendar.utc_offset_at(booked.period.starts_at)})
+      (id, venue_id, room_id, piano_id, class, contract_id, day, starts_at, ends_at, utc_offset)
+    values ({ids.new_id()}, {piano.venue_id}, {piano.room_id}, {booked.request.piano_id},
+      {booked.request.class}, {booked.contract_id}, {booked.request.day}, {booked.period.starts_at},
+      {booked.period.ends_at}, {calendar.utc_offset_at(booked.period.starts_at)})
     on conflict do nothing returning *
     """)
     else fail refused(:room_taken)

@@ -31,14 +31,13 @@ test "the database refuses a write that breaks a rule" {
   with_server(() => {
     (hall, tom) = (open_hall(), add_tuner("tom"))
     _ = add_tuner("una")
-    for (piano, day) in [(hall.upright, 2), (hall.upright, 3), (hall.grand, 2), (hall.grand, 3)] {
-      _ = book(hall.manager, piano, march(day, "09:00"))
-    }
+    wanted = [(hall.upright, 2), (hall.upright, 3), (hall.grand, 2), (hall.grand, 3)]
+    ids = wanted.map(((piano, day)) => book(hall.manager, piano, march(day, "09:00")).int_at("id"))
 
-    _ = assign(1, tom.id)
-    _ = cancel(hall.manager, 4)
+    _ = assign(ids[0], tom.id)
+    _ = cancel(hall.manager, ids[3])
     scenarios.move_clock(24h)
-    _ = check_in(tom.client, 1)
+    _ = check_in(tom.client, ids[0])
 
     expect failure_of("update contract set ordinary_tunings = 2, concert_tunings = 1") is none
     expect_broken("within_allowance", "update contract set ordinary_tunings = 1")
@@ -50,20 +49,23 @@ test "the database refuses a write that breaks a rule" {
       "one_tuning_per_room",
       """
         update visit set day = '2027-03-02',
-          starts_at = '2027-03-02T10:29:00Z', ends_at = '2027-03-02T11:59:00Z' where id = 2
+          starts_at = '2027-03-02T10:29:00Z', ends_at = '2027-03-02T11:59:00Z' where id = {ids[1]}
         """,
     )
     expect_broken(
       "one_visit_per_tuner",
-      "update visit set status = 'assigned', tuner_id = {tom.id} where id = 3",
+      "update visit set status = 'assigned', tuner_id = {tom.id} where id = {ids[2]}",
     )
-    expect_broken("attendance_is_final", "update visit set tuner_id = {tom.id + 1} where id = 1")
+    expect_broken(
+      "attendance_is_final",
+      "update visit set tuner_id = {tom.id + 1} where id = {ids[0]}",
+    )
     expect_broken(
       "fits_its_status",
-      "update visit set pitch_before = 440, pitch_after = 440 where id = 2",
+      "update visit set pitch_before = 440, pitch_after = 440 where id = {ids[1]}",
     )
-    _ = cancel(hall.manager, 3)
-    expect_broken("endings_are_final", "update visit set status = 'requested' where id = 4")
+    _ = cancel(hall.manager, ids[2])
+    expect_broken("endings_are_final", "update visit set status = 'requested' where id = {ids[3]}")
   })
 }
 
@@ -145,7 +147,7 @@ fn another_visit(
       (venue_id, room_id, piano_id, class, contract_id, day, starts_at, ends_at, utc_offset)
     select venue_id, room_id, piano_id, class, contract_id, {day}::text::date,
       {starts_at}::text::timestamptz, {starts_at}::text::timestamptz + {length}, {utc_offset}
-    from visit where id = 1
+    from visit order by starts_at limit 1
     """
 }
 
@@ -198,14 +200,15 @@ test "a booking keeps the offset at its start, and outlasts a change of zone" {
     hall = open_hall()
 
     // The clocks go forward on March 14.
-    expect book(hall.manager, hall.upright, march(13, "04:30")).text_at("day") == "2027-03-12"
+    winter = book(hall.manager, hall.upright, march(13, "04:30"))
+    expect winter.text_at("day") == "2027-03-12"
     expect book(hall.manager, hall.upright, march(15, "04:30")).text_at("day") == "2027-03-15"
-    expect test_db.rows("select utc_offset::text from visit order by id")
+    expect test_db.rows("select utc_offset::text from visit order by starts_at")
       == [[some("-05:00:00")], [some("-04:00:00")]]
 
     kill()
     start(["TIME_ZONE=Asia/Tokyo"])
-    expect assign(1, add_tuner("tom").id).text_at("day") == "2027-03-12"
+    expect assign(winter.int_at("id"), add_tuner("tom").id).text_at("day") == "2027-03-12"
   })
 }
 

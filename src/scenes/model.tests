@@ -215,10 +215,13 @@ fn World.compare(self) {
     })
 
   expect listed<ShownWindow>(dispatcher(), "/quiet-windows")
-    == @rota.windows.sorted_by(window => window.from).map(window => ShownWindow { id: window.id })
+    == @rota.windows
+      .sorted_by(window => (window.from, window.id))
+      .map(window => ShownWindow { id: window.id })
 
   for person in Person.all {
-    seen = @rota.entries.filter(entry => person.sees(entry)).sorted_by(entry => entry.hour)
+    seen =
+      @rota.entries.filter(entry => person.sees(entry)).sorted_by(entry => (entry.hour, entry.id))
     expect listed<ShownVisit>(@client(person), "/visits") == seen.map(entry => @shown_visit(entry))
   }
 }

@@ -1,0 +1,71 @@
+// Each test plays a scene twice, with and without a secret. Those who mustn't know it then try
+// every route, and have to get the same bytes in both worlds.
+import keys
+import time
+import server/scenarios { TestClient, wait }
+import server/two_worlds
+import ./helpers {
+  Hall, User, add_contract, add_piano, add_room, add_tuner, assign, book, cancel, check_in, march,
+  open_hall, promise, record, refusal, with_server,
+}
+
+with scenarios
+with Keys, keys.KeyChecks = helpers.fake_keys()
+
+// Books a piano for now, and has the tuner check in.
+fn start_work(hall: Hall, piano: Int, tuner: User) -> Int {
+  id = book(hall.manager, piano, time.format(Clock.now() + 1s)).int_at("id")
+  _ = assign(id, tuner.id)
+  wait(1s)
+  expect check_in(tuner.client, id).status() == 200
+  id
+}
+
+// The search can't make these requests with a visit's id that it was never sent.
+fn pry(outsiders: [TestClient], visit: Int) {
+  for client in outsiders {
+    replies = [check_in(client, visit), record(client, visit), cancel(client, visit)]
+    expect replies.all(reply => reply.status() == 404)
+  }
+}
+
+test "neither a manager nor a tuner can tell what another venue has or does" {
+  set_time_limit(5m)
+  two_worlds.run(with_server, worlds => {
+    (oak, tom) = (open_hall("Oak"), add_tuner("tom"))
+    (elm, una) = (open_hall("Elm"), add_tuner("una"))
+    _ = start_work(oak, oak.upright, tom)
+    outsiders = [oak.manager, tom.client]
+    secret = worlds.secretly(owner: elm.manager, outsiders, () => {
+      spinet = add_piano(add_room(elm.venue, "Elm attic"), "Elm spinet", :ordinary)
+      _ = add_contract(elm.venue, "2028-01-01", 7, 7)
+      _ = promise(elm.manager, elm.stage, march(20, "00:00"), march(21, "00:00"))
+      _ = book(elm.manager.with_header("idempotency-key", "k"), elm.grand, march(20, "09:00"))
+      record(una.client, start_work(elm, spinet, una))
+    })
+
+    pry(outsiders, secret.int_at("id"))
+
+    // Oak asks for the same time with the same key, before and after promising its own quiet.
+    expect refusal(book(oak.manager, oak.grand, march(20, "09:00"))) == "not_quiet"
+    _ = promise(oak.manager, oak.stage, march(20, "00:00"), march(21, "00:00"))
+    ours = book(oak.manager.with_header("idempotency-key", "k"), oak.grand, march(20, "09:00"))
+    expect ours.int_at("piano_id") == oak.grand
+  })
+}
+
+test "a tuner's visit is hidden from the other venues that they serve, and from other tuners" {
+  set_time_limit(5m)
+  two_worlds.run(with_server, worlds => {
+    (oak, elm, tom, una) = (open_hall("Oak"), open_hall("Elm"), add_tuner("tom"), add_tuner("una"))
+    _ = assign(book(oak.manager, oak.upright, march(2, "09:00")).int_at("id"), tom.id)
+    _ = start_work(elm, elm.upright, una)
+    outsiders = [oak.manager, una.client]
+    secret = worlds.secretly(owner: tom.client, outsiders, () => {
+      assign(book(elm.manager, elm.grand, march(3, "09:00")).int_at("id"), tom.id)
+    })
+
+    pry(outsiders, secret.int_at("id"))
+    expect book(oak.manager, oak.grand, march(3, "09:00")).status() == 201
+  })
+}
