@@ -1,22 +1,24 @@
-// These tests find each route by themselves, including any that's added later.
+// Who may reach what. The first two tests find each route by themselves, including any that's added
+// later.
 import keys
 import sql
 import time
 import server/access_test { Customer }
 import server/request_search
-import server/scenarios { move_clock }
+import server/scenarios { Reply, TestClient, anonymous, move_clock }
 import server/test_db
 import ./helpers {
-  add_piano, add_tuner, assign, book, cancel, check_in, dispatcher, march, open_hall, record,
-  with_server,
+  add_manager, add_piano, add_tuner, assign, book, cancel, check_in, dispatcher, march, open_hall,
+  record, with_server,
 }
 
 with scenarios
 with Keys, keys.KeyChecks = helpers.fake_keys()
 
-// A venue with visits at every stage, and a tuner who works only there.
+// A venue with visits at every stage, and two tuners who work only there.
 fn set_up_venue(name: Str) -> Customer {
   (hall, tuner) = (open_hall(name, ordinary: 6), add_tuner("{name} tuner"))
+  (colleague, leaver) = (add_tuner("{name} colleague"), add_manager("{name} leaver", hall.venue))
   _ = add_piano(hall.foyer, "{name} spare", :ordinary)
   _ = dispatcher().delete("/pianos/{add_piano(hall.foyer, "{name} mistake", :concert)}")
   _ = dispatcher().post("/accounts", `{"name":"Deputy","role":"dispatcher"}`)
@@ -31,12 +33,13 @@ fn set_up_venue(name: Str) -> Customer {
   for id in visits[..2] { _ = check_in(tuner.client, id) }
   _ = record(tuner.client, visits[0])
   _ = cancel(hall.manager, book(hall.manager, hall.grand, march(3, "09:00")).int_at("id"))
-  _ = book(hall.manager, hall.grand, march(4, "09:00"))
+  _ = assign(book(hall.manager, hall.grand, march(4, "09:00")).int_at("id"), colleague.id)
+  _ = book(hall.manager, hall.grand, march(5, "09:00"))
   _ = helpers.promise(hall.manager, hall.foyer, march(5, "09:00"), march(5, "12:00"))
 
   readings: Sql = "select id, pitch_before, pitch_after from visit where status = 'completed'"
   Customer {
-    people: [hall.manager, tuner.client],
+    people: [hall.manager, tuner.client, colleague.client],
     staff: [dispatcher()],
     staff_only: [
       "/accounts/*",
@@ -47,7 +50,10 @@ fn set_up_venue(name: Str) -> Customer {
       "POST DELETE /pianos/*",
       "POST DELETE /contracts/*",
     ],
-    never_changes: [([hall.manager, dispatcher()], readings)],
+    never_changes: [([hall.manager, dispatcher(), colleague.client], readings)],
+    leavers: [
+      (leaver.client, dispatcher().new_request("DELETE", "/accounts/{leaver.id}/token", "")),
+    ],
     refused: [(tuner.client, "/contracts/*"), (tuner.client, "/quiet-windows/*")],
   }
 }
@@ -63,4 +69,74 @@ type Seed = request_search.Seed where it < 24
 test "no request breaks a rule or gets a 500" (seed: Seed) {
   set_time_limit(5m)
   request_search.run(with_server, seed, set_up_venue, requests: 150)
+}
+
+// ## Writes that the access test may not be able to repeat
+
+fn stored() -> List<List<Text?>> {
+  test_db.rows("""
+    select account::text from account union all select piano::text from piano
+    union all select contract::text from contract union all select visit::text from visit
+    union all select quiet_window::text from quiet_window order by 1
+    """)
+}
+
+// Each of them is refused with their status, and nothing is changed.
+fn expect_refused(callers: [(TestClient, Int)], send: fn(TestClient) -> Reply) {
+  before = stored()
+  for (client, status) in callers { expect send(client).status() == status }
+  expect stored() == before
+}
+
+test "only the dispatcher assigns a tuner or deletes a piano, and nothing else changes" {
+  with_server(() => {
+    (oak, elm, tom, una) = (open_hall(), open_hall("Elm"), add_tuner("tom"), add_tuner("una"))
+    id = book(oak.manager, oak.upright, march(2, "09:00")).int_at("id")
+    _ = assign(id, tom.id)
+    _ = assign(book(elm.manager, elm.upright, march(3, "09:00")).int_at("id"), una.id)
+    others = [
+      (oak.manager, 403),
+      (elm.manager, 403),
+      (tom.client, 403),
+      (una.client, 403),
+      (anonymous(), 401),
+    ]
+    before = stored()
+
+    expect_refused(others, client => client.put("/visits/{id}/tuner", "\{\"tuner_id\":{una.id}}"))
+    expect assign(id, una.id).int_at("tuner_id") == una.id
+    expect assign(id, tom.id).status() == 200 and stored() == before
+
+    spare = add_piano(oak.foyer, "Spare", :ordinary)
+    expect_refused(others, client => client.delete("/pianos/{spare}"))
+    expect_refused([(dispatcher(), 409)], client => client.delete("/pianos/{oak.upright}"))
+    expect dispatcher().delete("/pianos/{spare}").status() == 204 and stored() == before
+  })
+}
+
+test "nobody else records or corrects a tuner's readings, and they touch no other visit" {
+  with_server(() => {
+    (oak, elm, tom, una) = (open_hall(), open_hall("Elm"), add_tuner("tom"), add_tuner("una"))
+    id = book(oak.manager, oak.upright, march(2, "09:00")).int_at("id")
+    beside = book(oak.manager, oak.grand, march(2, "09:00")).int_at("id")
+    move_clock(24h)
+    for (visit, tuner) in [(id, tom), (beside, una)] {
+      _ = assign(visit, tuner.id)
+      _ = check_in(tuner.client, visit)
+    }
+
+    others = [
+      (oak.manager, 403),
+      (dispatcher(), 403),
+      (elm.manager, 404),
+      (una.client, 404),
+      (anonymous(), 401),
+    ]
+    for pitch in ["430", "435"] {
+      expect_refused(others, client => record(client, id, pitch))
+      before = stored()
+      expect record(tom.client, id, pitch).status() == 200
+      expect stored().count(row => not before.has(row)) == 1
+    }
+  })
 }
