@@ -46,6 +46,11 @@ pub fn add_tuner(name: Str) -> User {
   add_user(name, json.object().put("name", name).put("role", "tuner").finish())
 }
 
+// A second dispatcher, whose token is stored like anyone else's.
+pub fn add_deputy(name: Str) -> User {
+  add_user(name, json.object().put("name", name).put("role", "dispatcher").finish())
+}
+
 pub fn add_manager(name: Str, venue: Int) -> User {
   add_user(
     name,
