@@ -9,3 +9,6 @@ limits src/main.stet
   only src/access may use server/tables
   only src/visits may use src/access.own_visits, src/access.changeable_visits
   nobody may use db.unchecked
+
+  // The library's callers don't notice that a token has ended since the request was signed in.
+  nobody may use http.SignedIn.admit, http.Staff.admit, http.MaybeStaff.admit, verbs.HasRole.admit

@@ -9,7 +9,7 @@ import server/scenarios { Reply, TestClient, anonymous, move_clock }
 import server/test_db
 import ./helpers {
   add_manager, add_piano, add_tuner, assign, book, cancel, check_in, dispatcher, march, open_hall,
-  record, with_server,
+  record, stored, with_server,
 }
 
 with scenarios
@@ -72,14 +72,6 @@ test "no request breaks a rule or gets a 500" (seed: Seed) {
 }
 
 // ## Writes that the access test may not be able to repeat
-
-fn stored() -> List<List<Text?>> {
-  test_db.rows("""
-    select account::text from account union all select piano::text from piano
-    union all select contract::text from contract union all select visit::text from visit
-    union all select quiet_window::text from quiet_window order by 1
-    """)
-}
 
 // Each of them is refused with their status, and nothing is changed.
 fn expect_refused(callers: [(TestClient, Int)], send: fn(TestClient) -> Reply) {

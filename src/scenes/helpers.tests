@@ -36,10 +36,13 @@ pub fn add_venue(name: Str) -> Int { dispatcher().post("/venues", named(name)).i
 
 pub data User { id: Int, client: TestClient }
 
+pub fn with_new_token(name: Str, account: Int) -> TestClient {
+  with_token(name, dispatcher().post("/accounts/{account}/token", "").text_at("token"))
+}
+
 fn add_user(name: Str, account: Str) -> User {
   id = dispatcher().post("/accounts", account).int_at("id")
-  token = dispatcher().post("/accounts/{id}/token", "").text_at("token")
-  User { id, client: with_token(name, token) }
+  User { id, client: with_new_token(name, id) }
 }
 
 pub fn add_tuner(name: Str) -> User {
@@ -84,13 +87,20 @@ pub fn add_contract(venue: Int, starts_on: Str, ordinary: Int, concert: Int) -> 
 // A time in March 2027, in UTC.
 pub fn march(day: Int, clock: Str) -> Text { "2027-03-{day.zero_pad(2)}T{clock}:00Z" }
 
+pub fn window_terms(room: Int, from: Str, until: Str) -> Text {
+  json.object().put("room_id", room).put("starts_at", from).put("ends_at", until).finish()
+}
+
 pub fn promise(manager: TestClient, room: Int, from: Str, until: Str) -> Reply {
-  window = json.object().put("room_id", room).put("starts_at", from).put("ends_at", until)
-  manager.post("/quiet-windows", window.finish())
+  manager.post("/quiet-windows", window_terms(room, from, until))
+}
+
+pub fn visit_terms(piano: Int, starts_at: Str) -> Text {
+  json.object().put("piano_id", piano).put("starts_at", starts_at).finish()
 }
 
 pub fn book(manager: TestClient, piano: Int, starts_at: Str) -> Reply {
-  manager.post("/visits", json.object().put("piano_id", piano).put("starts_at", starts_at).finish())
+  manager.post("/visits", visit_terms(piano, starts_at))
 }
 
 // A venue with a contract for 2027, an ordinary upright in its foyer and a concert grand on its
@@ -140,4 +150,14 @@ pub fn check_in(client: TestClient, visit: Int) -> Reply {
 
 pub fn record(client: TestClient, visit: Int, before: Str = "437.5", after: Str = "440") -> Reply {
   client.put("/visits/{visit}/readings", "\{\"pitch_before\":{before},\"pitch_after\":{after}}")
+}
+
+// Every row of the app's tables, as text.
+pub fn stored() -> List<List<Text?>> {
+  test_db.rows("""
+    select account::text from account union all select venue::text from venue
+    union all select room::text from room union all select piano::text from piano
+    union all select contract::text from contract union all select visit::text from visit
+    union all select quiet_window::text from quiet_window order by 1
+    """)
 }
