@@ -22,6 +22,7 @@
 4. Nobody but the tuner who attended records a visit's readings.
 5. No tuner is sent to two visits at once, and no room has two tunings at once.
 6. No other venue sees or changes our rooms, pianos, contracts or visits.
+7. Once a token is revoked or replaced, it does nothing more, even by a request that was on its way.
 
 ## Other rules
 - A visit's date is the local date on which it starts, even if it ends after midnight. It's fixed

@@ -7,7 +7,6 @@ import sql { Row }
 import server/auth
 import server/db { Tx }
 import server/http { SignedIn, Staff }
-import server/row
 import server/row_ids { Id }
 import server/tables
 import server/verbs
@@ -22,35 +21,61 @@ pub Role is Row
 // A migration adds this account. Its token is a setting, and every other is stored as its hash.
 pub const first_dispatcher_id = 1
 
+// The token that a request came with. It may have ended by the time that the body has arrived, so
+// each caller's `admit` looks it up again, in the request's own transaction.
+pub type Login = from_settings | stored(account_id: Int, hash: [u8; 32])
+
+fn account_id_of(login: Login) -> Text {
+  match login {
+    :from_settings => "{first_dispatcher_id}"
+    :stored(id, _) => "{id}"
+  }
+}
+
 data Account is Row { id: Int, role: Role, venue_id: Id<Venues>? }
 
-pub fn sign_in(request: http.SignInRequest, dispatcher_token: keys.Key) -> auth.SignIn<Text> {
+fn holder_of(hash: [u8; 32]) -> sql.Statement<Account> {
+  "select * from {Accounts.rows()} where token_hash = {hash}"
+}
+
+pub fn sign_in(request: http.SignInRequest, dispatcher_token: keys.Key) -> auth.SignIn<Login> {
   proof = auth.verify_key("DISPATCHER_TOKEN", request.bearer(), dispatcher_token) catch e {
     return auth.key_unavailable(e)
   }
 
   if proof is not none {
-    return auth.by_proof_lookup(proof, _ => :found("{first_dispatcher_id}", Int(Role.dispatcher)))
+    return auth.by_proof_lookup_with_id(
+      proof,
+      _ => :found(Login.from_settings, Int(Role.dispatcher)),
+      account_id_of,
+    )
   }
 
-  auth.by_hash(request.bearer(), hash => {
-    account = db.one<Account>("select * from {Accounts.rows()} where token_hash = {hash}")
-      else return :unknown
-    :found("{account.id}", Int(account.role))
-  })
+  auth.by_hash_with_id(request.bearer(), hash => {
+    account = db.one<Account>(holder_of(hash)) else return :unknown
+    :found(Login.stored(account.id, hash), Int(account.role))
+  }, account_id_of)
 }
-
-pub type Dispatcher = Staff<Text>
 
 pub type Job = tuner(Int) | manager(Id<Venues>) | dispatcher
 
 // Anyone who is signed in. A tuner's job has their account's id.
 pub check Person { pub readonly job: Job }
 
-pub Person is verbs.Caller<Text> {
+pub Person is verbs.Caller<Login> {
   checks = []
-  fn admit(take by: SignedIn<Text>, _given: (), edit tx: Tx) -> Person {
-    Person { job: job_of(edit tx, by) }
+  fn admit(take by: SignedIn<Login>, _given: (), edit tx: Tx) -> Person {
+    Person { job: job_of(edit tx, by.id) }
+  }
+}
+
+pub check Dispatcher {}
+
+pub Dispatcher is verbs.Caller<Login> {
+  checks = ["dispatcher"]
+  fn admit(take by: Staff<Login>, _given: (), edit tx: Tx) -> Dispatcher {
+    if job_of(edit tx, by.id) != :dispatcher { fail error.forbidden() }
+    Dispatcher {}
   }
 }
 
@@ -58,19 +83,19 @@ pub fn as_person(_: Dispatcher) -> Person { Person { job: :dispatcher } }
 
 pub check Manager { pub readonly venue_id: Id<Venues> }
 
-pub Manager is verbs.Caller<Text> {
+pub Manager is verbs.Caller<Login> {
   checks = ["manager"]
-  fn admit(take by: SignedIn<Text>, _given: (), edit tx: Tx) -> Manager {
-    :manager(venue_id) = job_of(edit tx, by) else fail error.forbidden()
+  fn admit(take by: SignedIn<Login>, _given: (), edit tx: Tx) -> Manager {
+    :manager(venue_id) = job_of(edit tx, by.id) else fail error.forbidden()
     Manager { venue_id }
   }
 }
 
 pub fn Manager.person(self) -> Person { Person { job: :manager(@venue_id) } }
 
-fn job_of(edit tx: Tx, caller: SignedIn<Text>) -> Job {
-  id = caller.id.to_int() else panic("sign_in only gives out accounts' ids")
-  account = row.required(tx.find<Account>(Accounts.rows(), id))
+fn job_of(edit tx: Tx, login: Login) -> Job {
+  :stored(_, hash) = login else return :dispatcher
+  account = tx.one<Account>(holder_of(hash)) else fail error.new(401, "That token no longer works.")
   match account.role {
     :tuner => :tuner(account.id)
     :manager => :manager(account.venue_id else panic("a constraint gives each manager a venue"))

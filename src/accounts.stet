@@ -8,11 +8,11 @@ import server/http { Created }
 import server/row
 import server/row_ids { Id }
 import server/verbs { Verbs }
-import ./access { Accounts, Dispatcher, Role, Venues }
+import ./access { Accounts, Dispatcher, Login, Role, Venues }
 import ./inputs { Name, Paging }
 import ./venues { Venue }
 
-pub fn add_routes(edit router: http.Router<Text>) {
+pub fn add_routes(edit router: http.Router<Login>) {
   router.query("GET /accounts", list_accounts)
   router.change("POST /accounts", add_account)
 

@@ -7,12 +7,12 @@ import server/db { Page, Tx }
 import server/http { Created }
 import server/row_ids { Id }
 import server/verbs { Verbs }
-import ./access { Contracts, Dispatcher, Person, Venues }
+import ./access { Contracts, Dispatcher, Login, Person, Venues }
 import ./inputs { AtVenue, Paging }
 import ./tuning { Class }
 import ./venues { Venue }
 
-pub fn add_routes(edit router: http.Router<Text>) {
+pub fn add_routes(edit router: http.Router<Login>) {
   router.query("GET /contracts", list_contracts)
   router.change("POST /contracts", add_contract)
   router.change("DELETE /contracts/:id", remove_contract)

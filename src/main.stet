@@ -25,7 +25,7 @@ claim never uses access.own_visits except [visits.add_visit]
 claim never uses visits.add_visit except [visits.request_visit]
 claim never uses access.changeable_visits except [visits.change_visit]
 
-fn add_routes(edit router: http.Router<Text>) {
+fn add_routes(edit router: http.Router<access.Login>) {
   venues.add_routes(edit router)
   accounts.add_routes(edit router)
   pianos.add_routes(edit router)

@@ -8,12 +8,12 @@ import server/http { Created }
 import server/row
 import server/row_ids { Id }
 import server/verbs { Verbs }
-import ./access { Dispatcher, Person, Pianos, Rooms, Venues }
+import ./access { Dispatcher, Login, Person, Pianos, Rooms, Venues }
 import ./inputs { AtVenue, Name, Paging }
 import ./tuning { Class }
 import ./venues { Venue }
 
-pub fn add_routes(edit router: http.Router<Text>) {
+pub fn add_routes(edit router: http.Router<Login>) {
   router.query("GET /rooms", list_rooms)
   router.change("POST /rooms", add_room)
   router.query("GET /pianos", list_pianos)

@@ -7,12 +7,12 @@ import server/http { Created }
 import server/row
 import server/row_ids { Id }
 import server/verbs { Verbs }
-import ./access { Manager, Person, Rooms }
+import ./access { Login, Manager, Person, Rooms }
 import ./ids
 import ./inputs { Paging, Time }
 import ./pianos { Room }
 
-pub fn add_routes(edit router: http.Router<Text>) {
+pub fn add_routes(edit router: http.Router<Login>) {
   router.query("GET /quiet-windows", list_windows)
   router.change("POST /quiet-windows", promise_window)
   router.change("DELETE /quiet-windows/:id", withdraw_window)

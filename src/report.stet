@@ -7,13 +7,13 @@ import server/db { Page, Tx }
 import server/http
 import server/row_ids { Id }
 import server/verbs { Verbs }
-import ./access { Contracts, Dispatcher, Pianos, Rooms, Venues }
+import ./access { Contracts, Dispatcher, Login, Pianos, Rooms, Venues }
 import ./calendar
 import ./contracts { Contract }
 import ./inputs { Paging }
 import ./tuning { Class }
 
-pub fn add_routes(edit router: http.Router<Text>) {
+pub fn add_routes(edit router: http.Router<Login>) {
   router.query("GET /reports/untuned", list_untuned)
 }
 

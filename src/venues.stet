@@ -6,10 +6,10 @@ import server/http { Created }
 import server/row
 import server/row_ids { Id }
 import server/verbs { Verbs }
-import ./access { Dispatcher, Person, Venues }
+import ./access { Dispatcher, Login, Person, Venues }
 import ./inputs { Name, Paging }
 
-pub fn add_routes(edit router: http.Router<Text>) {
+pub fn add_routes(edit router: http.Router<Login>) {
   router.query("GET /venues", list_venues)
   router.change("POST /venues", add_venue)
 }

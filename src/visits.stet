@@ -6,7 +6,7 @@ import server/db { Db, Page, Tx }
 import server/http { Created }
 import server/row_ids { Id }
 import server/verbs { Verbs }
-import ./access { Dispatcher, Manager, Person, Pianos, Venues, Visits }
+import ./access { Dispatcher, Login, Manager, Person, Pianos, Venues, Visits }
 import ./booking { Booking, Diary, Period, Refusal, Request }
 import ./calendar
 import ./contracts { Contract }
@@ -15,7 +15,7 @@ import ./inputs { Paging, Time }
 import ./pianos { Piano }
 import ./visit { Action, Readings, Status, Visit }
 
-pub fn add_routes(edit router: http.Router<Text>) {
+pub fn add_routes(edit router: http.Router<Login>) {
   router.query("GET /visits", list_visits)
   router.query("GET /visits/:id", show_visit)
   router.change("POST /visits", request_visit)

@@ -104,3 +104,27 @@ test "a request that's still arriving only works if its token still does" {
     }
   })
 }
+
+test "an idempotency key belongs to the account, whichever token it comes with" {
+  with_server(() => {
+    hall = open_hall()
+    ann = add_manager("ann", hall.venue).id
+    ids = ["first", "second"].map(name => {
+      client = with_new_token(name, ann).with_header("idempotency-key", "k")
+      book(client, hall.upright, march(2, "09:00")).int_at("id")
+    })
+
+    expect ids[0] == ids[1] and hall.used() == (1, 0)
+  })
+}
+
+test "of two dispatchers who dismiss each other at once, one stays" {
+  with_server(() => {
+    deputies = [add_deputy("dee"), add_deputy("eve")]
+    statuses = tasks.map_index(2, i => {
+      deputies[i].client.delete("/accounts/{deputies[1 - i].id}/token").status()
+    })
+
+    expect statuses.sorted() == [204, 401]
+  })
+}
