@@ -41,5 +41,5 @@
 - Nothing that the dispatcher enters can be edited. A piano or a contract can be deleted until a
   visit has been booked for it, and even a canceled visit counts.
 - A pitch is 20 to 20,000 Hz, with at most two decimal places. A correction replaces both readings.
-- A name has 1 to 200 characters, and needn't be unique.
+- A name has 1 to 200 characters, none of them NUL, and needn't be unique.
 - Revoking a tuner's token leaves their visits assigned to them, for the dispatcher to hand on.

@@ -5,11 +5,12 @@ import server/owned
 import server/row_ids { Id }
 import ./access { Venues }
 
+// Postgres can't store a NUL.
 pub type Name = Text
-  where not it.is_blank() and it.char_count() <= 200,
-    "must have 1 to 200 characters, and not be blank"
+  where not it.is_blank() and it.char_count() <= 200 and not it.bytes.has(0),
+    "must have 1 to 200 characters, and not be blank or have a NUL"
 
-// These years leave room for any time zone, and for the length of a visit.
+// Postgres has no year 0. The last year leaves room for any time zone, and for a visit's length.
 pub type Time = Moment where 1 <= time.date(it).year <= 9998, "must be in the years 1 to 9998"
 
 // A list's `after` and `limit`, from the query string.

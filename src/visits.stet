@@ -75,6 +75,10 @@ fn request_visit(manager: Manager, edit tx: Tx, new: NewVisit) -> Created<Visit>
 
   piano = error.found(tx.find<Piano>(access.visible_pianos(manager.person()), new.piano_id))
   day = calendar.date_of(new.starts_at)
+
+  // West of Greenwich the year 1 begins in the year 0, which Postgres can't be asked about.
+  if day.year < 1 { fail refused(:in_the_past) }
+
   request = Request { piano_id: piano.id, class: piano.class, starts_at: new.starts_at, day }
   diary = read_diary(manager.person(), edit tx, piano, request)
   booked = booking.decide(request, diary, Clock.now()) catch reason { fail refused(reason) }
