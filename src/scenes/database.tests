@@ -193,6 +193,14 @@ test "the database ties a visit's day to its start" {
   })
 }
 
+test "the database doesn't let an offset charge next year's visit to this year's contract" {
+  with_server(() => {
+    hall = open_hall()
+    _ = book(hall.manager, hall.upright, march(2, "09:00"))
+    expect_broken("on_its_day", another_visit("2027-06-01", "2028-05-31T09:00:00Z", 90m, -8760h))
+  })
+}
+
 test "a booking keeps the offset at its start, and outlasts a change of zone" {
   with_server(() => {
     kill()
