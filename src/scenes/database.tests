@@ -201,6 +201,23 @@ test "the database doesn't let an offset charge next year's visit to this year's
   })
 }
 
+type HourOfDay = Int where 0 <= it <= 23
+type OffsetHours = Int where -100 <= it <= 100
+
+test "whatever its offset, a visit is stored just if some zone has that date at its start" (
+  hour: HourOfDay,
+  offset: OffsetHours,
+) {
+  with_server(() => {
+    hall = open_hall()
+    _ = book(hall.manager, hall.upright, march(2, "09:00"))
+    day = 15 + (hour + offset).floor_div(24)
+    is_real = List.filled_by(27, i => i - 12).any(zone => 15 + (hour + zone).floor_div(24) == day)
+    visit = another_visit("2027-03-{day}", march(15, "{hour.zero_pad(2)}:00"), 90m, 1h * offset)
+    if is_real { expect failure_of(visit) is none } else { expect_broken("on_its_day", visit) }
+  })
+}
+
 test "a booking keeps the offset at its start, and outlasts a change of zone" {
   with_server(() => {
     kill()
