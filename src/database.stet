@@ -206,5 +206,15 @@ pub Migrations is db.Schema {
       "visit",
       "new.status = 'assigned' or new.tuner_id is not distinct from old.tuner_id",
     ),
+    // `on_its_day` believes any offset, so this keeps the day to one that a real zone could give.
+    db.step(
+      "bound_visit_day",
+      """
+        alter table visit add constraint on_its_day_in_some_zone check (day
+          between ((starts_at at time zone 'UTC') - interval '12 hours')::date
+          and ((starts_at at time zone 'UTC') + interval '14 hours')::date) not valid
+        """,
+    ),
+    db.step("validate_visit_day", "alter table visit validate constraint on_its_day_in_some_zone"),
   ]
 }
