@@ -68,6 +68,21 @@ pub fn decide(request: Request, diary: Diary, now: Moment) -> Booking fails Refu
   claim if succeeds and request.class == :concert { is_silent }
   claim if succeeds { is_free and now <= request.starts_at }
 
+  // A refusal's reason is true.
+  claim if fails Refusal.in_the_past { request.starts_at < now }
+  claim if fails Refusal.no_contract {
+    every contract in diary.contracts { not is_in_force(contract, request.day) }
+  }
+
+  claim if fails Refusal.allowance_spent {
+    any contract in diary.contracts {
+      is_in_force(contract, request.day) and not has_spare(contract, request.class)
+    }
+  }
+
+  claim if fails Refusal.not_quiet { request.class == :concert and not is_silent }
+  claim if fails Refusal.room_taken { not is_free }
+
   // Nothing else is refused.
   claim if now <= request.starts_at
       and is_free

@@ -56,9 +56,17 @@ fn request_visit(manager: Manager, edit tx: Tx, new: NewVisit) -> Created<Visit>
     any add_visit(_, _, _, _) returned added { added == result.value }
   }
 
-  // It's in the class of the piano that was found, at the time asked for, and on that time's date.
+  // It's what `decide` allowed, from the diary of that same piano.
   claim before add_visit(_, _, piano, booked) {
-    (any Tx.find<Piano>(_, _, _) returned found { found == some(piano) })
+    (any booking.decide(_, _, _) returned decided { decided == booked })
+      and (every read_diary(_, _, subject, _) returned _ { subject == piano })
+  }
+
+  // It's in the class of the piano that was asked for, at that time, and on that time's date.
+  claim before add_visit(_, _, piano, booked) {
+    (any Tx.find<Piano, sql.Rows<Pianos>, Id<Pianos>>(_, _, id) returned found {
+      id == new.piano_id and found == some(piano)
+    })
       and booked.request.piano_id == piano.id
       and booked.request.class == piano.class
       and booked.request.starts_at == new.starts_at
@@ -182,9 +190,11 @@ fn cancel_visit(person: Person, edit tx: Tx, id: Int) -> Visit {
 
 // Every change to a booked visit goes through here.
 fn change_visit(person: Person, edit tx: Tx, id: Int, action: Action) -> Visit {
-  // What's saved is what `Visit.after` made of the stored visit, for this caller and this action.
+  // What's saved is what `Visit.after` made of the visit with this id, for this caller and action.
   claim before Tx.save<Visits, sql.Everyone, Visit>(_, _, stored, saved) {
-    (any Tx.find<Visit>(_, _, _) returned found { found == some(stored) })
+    (any Tx.find<Visit, sql.Writable<Visits, sql.Everyone>, Int>(_, _, sought) returned found {
+      sought == id and found == some(stored)
+    })
       and (any Visit.after(visit, by, taken, _) returned decided {
         visit == stored and by == person.job and taken == action and decided == saved
       })
@@ -197,6 +207,7 @@ fn change_visit(person: Person, edit tx: Tx, id: Int, action: Action) -> Visit {
     any Tx.save<Visits, sql.Everyone, Visit>(_, _, _, saved) returned _ { saved == result }
   }
 
+  claim Tx.save.calls.size <= 1
   claim never uses Db.write except [Tx.save]
 
   visits = access.changeable_visits(person)
