@@ -1,9 +1,20 @@
 # Notes
 
 ## Open questions
+- **Is every dispatcher trusted with everyone's token?** Here any dispatcher can issue anyone's, so
+  they could sign in as a tuner and write readings, though that ends the tuner's own token. A token
+  that they issued, even for a spare dispatcher's account, outlasts their own. Only the first
+  dispatcher could be allowed to manage accounts instead.
+- **How late may a tuner check in?** Here there's no limit, so that paperwork can follow the work. A
+  visit can be assigned, checked into and recorded a year after its time, and until the check-in its
+  venue can cancel it and get the tuning back. Both could stop at the visit's end instead.
+- **Should a venue have a quota?** Here nothing limits its quiet windows or its canceled visits. A
+  manager's script could add about 1,000 windows a second, which is some 30 GB a day, until their
+  token is revoked. A limit would need the most that a real venue sends.
 - **May a venue tell roughly how large the firm is?** Venues, accounts, rooms, pianos and contracts
   are numbered in order, so the id of a manager's own shows how many the firm had entered before it,
-  though not whose. Only the dispatcher adds those, so they keep their short ids.
+  though not whose. Only the dispatcher adds those, so they keep their short ids. They could be
+  random instead, as visits' are.
 - **Does "allowance left to cover them" mean all of a venue's untuned pianos, or any?** The report
   lists a venue if the allowance could cover at least one, and `covers_all` says whether it's enough
   for all of them.
@@ -42,4 +53,5 @@
   visit has been booked for it, and even a canceled visit counts.
 - A pitch is 20 to 20,000 Hz, with at most two decimal places. A correction replaces both readings.
 - A name has 1 to 200 characters, none of them NUL, and needn't be unique.
-- Revoking a tuner's token leaves their visits assigned to them, for the dispatcher to hand on.
+- Revoking a tuner's token leaves their visits assigned to them, for the dispatcher to hand on. They
+  can still be assigned more.
