@@ -1,29 +1,9 @@
 # Notes
 
 ## Open questions
-- **Is every dispatcher trusted with everyone's token?** Here any dispatcher can issue anyone's, so
-  they could sign in as a tuner and write readings, though that ends the tuner's own token. A token
-  that they issued, even for a spare dispatcher's account, outlasts their own. Only the first
-  dispatcher could be allowed to manage accounts instead.
-- **How late may a tuner check in?** Here there's no limit, so that paperwork can follow the work. A
-  visit can be assigned, checked into and recorded a year after its time, and until the check-in its
-  venue can cancel it and get the tuning back. Both could stop at the visit's end instead.
-- **Should a venue have a quota?** Here nothing limits its quiet windows or its canceled visits. A
-  manager's script could add about 1,000 windows a second, which is some 30 GB a day, until their
-  token is revoked. A limit would need the most that a real venue sends.
-- **May a venue tell roughly how large the firm is?** Venues, accounts, rooms, pianos and contracts
-  are numbered in order, so the id of a manager's own shows how many the firm had entered before it,
-  though not whose. Only the dispatcher adds those, so they keep their short ids. They could be
-  random instead, as visits' are.
-- **Does "allowance left to cover them" mean all of a venue's untuned pianos, or any?** The report
-  lists a venue if the allowance could cover at least one, and `covers_all` says whether it's enough
-  for all of them.
-- **Is a piano that's booked still "untuned"?** Here it is, until its readings are recorded. The
-  report marks it `is_booked`.
-- **How is it known which tuner "attended"?** Here the assigned tuner checks in, and from then on
-  the visit can't be given to another.
-- **Do two quiet windows that touch or overlap count as one?** Here they don't. The visit has to fit
-  inside a single window.
+- **Should a tuner whose token is revoked count toward free times?** Here they do, since they can
+  still be assigned. So when a tuner leaves, the dispatcher has to set their hours to an empty list,
+  which also releases their visits. Revoking could do that instead, but a lost phone would too.
 
 ## What must always hold
 1. A venue never gets more tunings for a class of piano than its contract allows.
@@ -32,8 +12,15 @@
 3. A concert piano is never booked unless the room is promised silent for the whole visit.
 4. Nobody but the tuner who attended records a visit's readings.
 5. No tuner is sent to two visits at once, and no room has two tunings at once.
-6. No other venue sees or changes our rooms, pianos, contracts or visits.
+6. No other venue sees or changes our rooms, pianos, contracts or visits. Of a manager's replies,
+   only the list of free times may depend on other venues' visits, and it shows only times.
 7. Once a token is revoked or replaced, it does nothing more, even by a request that was on its way.
+
+These hold while the settings stay the same, even when requests race:
+
+8. No visit that has yet to start is assigned outside its tuner's working time.
+9. No assignment leaves a tuner less than the travel time between two venues.
+10. Every time that's offered can be booked, if it's still ahead and nothing has changed.
 
 ## Other rules
 - A visit's date is the local date on which it starts, even if it ends after midnight. It's fixed
@@ -41,17 +28,43 @@
 - A visit can't be booked in the past.
 - A new visit or quiet window has a random id of 15 digits, so that a manager can't count other
   venues' from their own. Those that start at the same time are listed in order of id.
-- A visit may start at the moment that another ends. No travel time is kept between a tuner's visits.
+- Venues, accounts, rooms, pianos, contracts and rota entries are numbered in order. So an id may
+  show how many the firm had entered before it, though not whose.
+- A visit may start at the moment that another ends, unless a tuner has to travel between them.
+- The tuner who attended is the assigned tuner who checked in. From then on the visit can't be given
+  to another.
+- There's no deadline for assigning a visit, checking in or recording readings. Until the check-in
+  its venue can cancel it and get the tuning back, however late that is.
 - A visit that nobody attends keeps its tuning until someone cancels it.
 - A visit can't be moved. Cancel it, and book another.
 - A venue's contracts can't overlap. One that starts on February 29 ends on February 28.
 - Unused tunings don't carry over to the next contract.
 - A quiet window doesn't restrict when an ordinary piano is tuned.
+- Quiet windows that touch or overlap don't join. A concert visit has to fit inside a single one.
 - A quiet window can be withdrawn unless a concert visit that's neither completed nor canceled would
-  be left without one. To shorten a window, promise the shorter one first.
-- Nothing that the dispatcher enters can be edited. A piano or a contract can be deleted until a
-  visit has been booked for it, and even a canceled visit counts.
+  be left without one, which gets `window_needed`. To shorten a window, promise the shorter one first.
+- A venue has no quota of quiet windows or canceled visits.
+- A piano is untuned until its readings are recorded, even if it's booked. The report then marks it
+  `is_booked`.
+- The report lists a venue if its allowance could cover at least one of its untuned pianos, and
+  `covers_all` says whether it's enough for all of them.
+- Apart from a tuner's hours, nothing that the dispatcher enters can be edited. A piano or a contract
+  can be deleted until a visit has been booked for it, and even a canceled visit counts.
 - A pitch is 20 to 20,000 Hz, with at most two decimal places. A correction replaces both readings.
 - A name has 1 to 200 characters, none of them NUL, and needn't be unique.
+- Any dispatcher can issue anyone's token, which ends that person's own. A token that a dispatcher
+  issued outlasts theirs, even if it's for another dispatcher's account.
 - Revoking a tuner's token leaves their visits assigned to them, for the dispatcher to hand on. They
   can still be assigned more.
+- Weekly hours are written as HH:MM, and read back as they were sent. Once they're set, the way back
+  to every hour is 00:00 to 24:00 on each day.
+- A moment is in a tuner's weekly hours if the clock then shows a time in them. So when the clocks go
+  back, a time that's shown twice counts both times, and can be offered twice. One that's skipped
+  doesn't count, and hours on either side of it join.
+- Leave outranks overtime, whichever was entered first. Entries may overlap, or be in the past.
+- A visit has started from the moment of its `starts_at`, whether or not its tuner has checked in.
+- After TIME_ZONE changes, a visit that's no longer in working time stays assigned until the next
+  change to its tuner's hours or entries, which releases it.
+- A visit's own tuner is one of its free tuners, if assigning them again would be accepted.
+- `GET /rota-entries` without `tuner_id` lists all that the caller may read. A tuner who names
+  another gets 404.
