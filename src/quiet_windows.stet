@@ -47,7 +47,20 @@ fn promise_window(manager: Manager, edit tx: Tx, new: NewWindow) -> Created<Quie
     """)))
 }
 
-// The rule concert_visit_is_quiet refuses this with 409 while a visit needs the window.
+// The rule concert_visit_is_quiet would refuse this too, but its 409 has no code.
 fn withdraw_window(manager: Manager, edit tx: Tx, id: Int) {
-  tx.must_change("delete from {access.own_windows(manager)} where id = {id}")
+  windows = access.own_windows(manager)
+  gone =
+    error.found(tx.execute_one<QuietWindow>("delete from {windows} where id = {id} returning *"))
+  disturbed = tx.one<Int>("""
+    select id from {access.visible_visits(manager.person())}
+    where room_id = {gone.room_id} and ends_at > {gone.starts_at} and ends_at <= {gone.ends_at}
+      and class = 'concert' and status not in ('completed', 'canceled')
+      and not exists (select 1 from {windows} quiet where quiet.room_id = visit.room_id
+        and quiet.starts_at <= visit.starts_at and visit.ends_at <= quiet.ends_at)
+    limit 1
+    """)
+  if disturbed is not none {
+    fail error.conflict("A concert tuning is booked in that quiet window.", code: "window_needed")
+  }
 }

@@ -284,9 +284,9 @@ test "a busy night meets every refusal, so the comparison isn't an idle one" {
   with_server(() => {
     world = play(busy_night(0))
     expect world.outcomes.keys().sorted() == [
-      "200", "201", "204", "403", "404", "409", "allowance_spent", "already_attended",
+      "200", "201", "204", "403", "404", "allowance_spent", "already_attended",
       "already_canceled", "already_completed", "in_the_past", "no_contract", "not_attended",
-      "not_quiet", "not_started", "room_taken", "tuner_busy",
+      "not_quiet", "not_started", "room_taken", "tuner_busy", "window_needed",
     ]
   })
 }

@@ -3,7 +3,7 @@ import tasks
 import server/scenarios
 import ./helpers {
   add_manager, add_room, add_tuner, add_venue, assign, book, cancel, check_in, dispatcher, march,
-  open_hall, promise, record, with_server,
+  open_hall, promise, record, refusal, with_server,
 }
 
 with scenarios
@@ -57,11 +57,11 @@ test "a window can't be withdrawn while a concert tuning needs it" {
     hall = open_hall()
     visit = book(hall.manager, hall.grand, march(2, "09:00")).int_at("id")
     refused = hall.manager.delete("/quiet-windows/{hall.window}")
-    expect refused.status() == 409 and refused.contains("A concert tuning is booked")
+    expect refusal(refused) == "window_needed" and refused.contains("A concert tuning is booked")
 
     shorter = promise(hall.manager, hall.stage, march(2, "09:00"), march(2, "11:00")).int_at("id")
     expect hall.manager.delete("/quiet-windows/{hall.window}").status() == 204
-    expect hall.manager.delete("/quiet-windows/{shorter}").status() == 409
+    expect refusal(hall.manager.delete("/quiet-windows/{shorter}")) == "window_needed"
     _ = cancel(hall.manager, visit)
     expect hall.manager.delete("/quiet-windows/{shorter}").status() == 204
   })
@@ -74,7 +74,7 @@ test "a window is kept while the tuner is at work, and not once they've finished
     _ = assign(visit, tom.id)
     scenarios.move_clock(24h)
     _ = check_in(tom.client, visit)
-    expect hall.manager.delete("/quiet-windows/{hall.window}").status() == 409
+    expect refusal(hall.manager.delete("/quiet-windows/{hall.window}")) == "window_needed"
 
     _ = record(tom.client, visit)
     expect hall.manager.delete("/quiet-windows/{hall.window}").status() == 204
@@ -84,14 +84,15 @@ test "a window is kept while the tuner is at work, and not once they've finished
 test "when a booking races its window's withdrawal, just one succeeds" {
   with_server(() => {
     hall = open_hall()
-    statuses = tasks.map_index(2, i => {
-      if i == 0 {
-        return book(hall.manager, hall.grand, march(2, "09:00")).status()
-      }
+    (booked, withdrawn) = tasks.all(
+      () => book(hall.manager, hall.grand, march(2, "09:00")),
+      () => hall.manager.delete("/quiet-windows/{hall.window}"),
+    )
 
-      hall.manager.delete("/quiet-windows/{hall.window}").status()
-    })
-
-    expect statuses == [201, 409] or statuses == [409, 204]
+    if booked.status() == 201 {
+      expect refusal(withdrawn) == "window_needed"
+    } else {
+      expect refusal(booked) == "not_quiet" and withdrawn.status() == 204
+    }
   })
 }

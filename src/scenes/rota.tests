@@ -145,7 +145,7 @@ pub fn Rota.why_not_withdraw(self, window: Window, by: Person) -> List<Text> {
   if venue != window.room.venue { return ["404"] }
   others = @windows.filter(other => other.id != window.id)
   pending = @entries.filter(entry => entry.stage is not :completed | :canceled)
-  those_that_apply([("409", pending.any(entry => not entry.has_its_quiet(others)))])
+  those_that_apply([("window_needed", pending.any(entry => not entry.has_its_quiet(others)))])
 }
 
 // ## The report
