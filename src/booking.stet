@@ -1,16 +1,13 @@
 // Decides whether a tuning may be booked, and which contract pays for it. Nothing here reads the
 // database or the clock.
 import error
-import sql { Row }
 import time { Date }
 import server/row_ids { Id }
 import ./access { Contracts, Pianos }
 import ./contracts { Contract }
 import ./inputs { Time }
+import ./periods { Period }
 import ./tuning { Class }
-
-// It includes its start and not its end, so one visit may begin as another ends.
-pub data Period is Row { starts_at: Moment, ends_at: Moment }
 
 // `day` is the local date on which it starts.
 pub data Request { piano_id: Id<Pianos>, class: Class, starts_at: Time, day: Date }
@@ -108,14 +105,6 @@ pub fn decide(request: Request, diary: Diary, now: Moment) -> Booking fails Refu
   if diary.taken.any(other => other.overlaps(period)) { fail Refusal.room_taken }
 
   Booking { request, period, contract_id: contract.id }
-}
-
-fn Period.contains(self, inner: Period) -> Bool {
-  @starts_at <= inner.starts_at and inner.ends_at <= @ends_at
-}
-
-fn Period.overlaps(self, other: Period) -> Bool {
-  @starts_at < other.ends_at and other.starts_at < @ends_at
 }
 
 spec fn is_in_force(contract: Contract, day: Date) -> Bool {

@@ -7,11 +7,12 @@ import server/http { Created }
 import server/row_ids { Id }
 import server/verbs { Verbs }
 import ./access { Dispatcher, Login, Manager, Person, Pianos, Venues, Visits }
-import ./booking { Booking, Diary, Period, Refusal, Request }
+import ./booking { Booking, Diary, Refusal, Request }
 import ./calendar
 import ./contracts { Contract }
 import ./ids
 import ./inputs { Paging, Time }
+import ./periods { Period }
 import ./pianos { Piano }
 import ./visit { Action, Readings, Status, Visit }
 
