@@ -271,3 +271,15 @@ fn visits_for(job: Job) -> sql.Writable<Visits, sql.Everyone> {
     :tuner(id) => Visits.rows().where("tuner_id = {id}")
   }
 }
+
+// ## The rota
+
+// What decides whether a tuner is free, across all venues.
+pub data Rota { visits: sql.Rows<Visits> }
+
+pub fn whole_rota(_: Dispatcher) -> Rota { Rota { visits: Visits.rows().read_only() } }
+
+// A visit doesn't clash with itself.
+pub fn Rota.without_visit(take self, id: Int) -> Rota {
+  Rota { visits: @visits.where("id <> {id}") }
+}

@@ -16,6 +16,7 @@ import ./database
 import ./pianos
 import ./quiet_windows
 import ./report
+import ./roster
 import ./venues
 import ./visits
 
@@ -48,6 +49,7 @@ pub fn main() {
   }
 
   time_zone = calendar.zone_from_settings()
+  travel = roster.travel_from_settings()
   http_config = http.Config { max_body: 65_536, staff_role: Int(access.Role.dispatcher) }
 
   // Check the settings first, since a migration can't be undone.
@@ -61,7 +63,9 @@ pub fn main() {
   // Up to four cores serve requests. They share what's created above, and the database's
   // connections.
   cores.each(config.core_count(port), _ => {
-    with Db = opened, settings.Given = settings.give(time_zone) {
+    with Db = opened,
+        settings.Given = settings.give(time_zone),
+        settings.Given = settings.give(travel) {
       http.serve(
         host,
         port,

@@ -6,6 +6,8 @@ import sql { Row }
 import time { Date }
 import server/row_ids { Id }
 import ./access { Contracts, Job, Pianos, Rooms, Venues }
+import ./periods { Period }
+import ./staffing { Appointment }
 import ./tuning { Class }
 
 pub type Status = requested | assigned | attended | completed | canceled
@@ -32,6 +34,15 @@ pub data Visit is Json, Row {
   pitch_before: Pitch?,
   pitch_after: Pitch?,
 }
+
+pub fn Visit.period(self) -> Period { Period { starts_at: @starts_at, ends_at: @ends_at } }
+
+pub fn Visit.appointment(self) -> Appointment {
+  Appointment { venue_id: @venue_id, period: @period() }
+}
+
+// Whether it can still be assigned.
+pub fn Visit.is_waiting(self) -> Bool { @status is :requested | :assigned }
 
 pub data Readings is Json { pitch_before: Pitch, pitch_after: Pitch }
 

@@ -14,6 +14,7 @@ import ./ids
 import ./inputs { Paging, Time }
 import ./periods { Period }
 import ./pianos { Piano }
+import ./roster
 import ./visit { Action, Readings, Status, Visit }
 
 pub fn add_routes(edit router: http.Router<Login>) {
@@ -138,29 +139,20 @@ fn assign_tuner(dispatcher: Dispatcher, edit tx: Tx, id: Int, chosen: Assignment
     result.status == :assigned and result.tuner_id == some(chosen.tuner_id)
   }
 
-  tuner_id = chosen.tuner_id
+  roster.lock_tuner(dispatcher, edit tx, chosen.tuner_id)
+  wanted = error.found(tx.find<Visit>(access.all_visits(dispatcher), id))
 
-  // Writing the tuner's row makes their assignments take turns. So the loser of a race is run again
-  // and told `tuner_busy`, rather than being stopped by the constraint with no reason given.
-  _ = tx.execute_one<Int>("""
-    update {access.all_accounts(dispatcher)} set name = name
-    where id = {tuner_id} and role = 'tuner' returning id
-    """)
-    else fail error.new(404, "There's no such tuner.", code: "no_such_tuner")
-
-  visits = access.all_visits(dispatcher)
-  wanted = error.found(tx.find<Visit>(visits, id))
-  clash = tx.one<Int>("""
-    select id from {visits}
-    where tuner_id = {tuner_id} and id <> {id} and status <> 'canceled'
-      and ends_at > {wanted.starts_at} and starts_at < {wanted.ends_at}
-    limit 1
-    """)
-  if clash is not none {
-    fail error.conflict("That tuner has another visit then.", code: "tuner_busy")
+  // Otherwise `change_visit` refuses it, and its reason comes first.
+  if wanted.is_waiting() {
+    rota = access.whole_rota(dispatcher).without_visit(id)
+    [tuner] = roster.read_tuners(edit tx, rota, [chosen.tuner_id], wanted.period())
+      else panic("there's one for each id")
+    if tuner.refusal(wanted.appointment(), roster.travel()) is some(reason) {
+      fail error.conflict(reason.message, code: "{reason}")
+    }
   }
 
-  change_visit(access.as_person(dispatcher), edit tx, id, :assign(tuner_id))
+  change_visit(access.as_person(dispatcher), edit tx, id, :assign(chosen.tuner_id))
 }
 
 fn check_in(person: Person, edit tx: Tx, id: Int) -> Visit {

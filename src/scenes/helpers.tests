@@ -3,7 +3,7 @@
 import json
 import keys { FakeKeys }
 import server/db { Schema }
-import server/scenarios { Reply, TestClient, as_user }
+import server/scenarios { Reply, TestClient, as_user, move_clock }
 import server/test_db
 import /src/database
 import /src/main
@@ -17,6 +17,15 @@ pub fn fake_keys() -> FakeKeys {
 }
 
 pub fn with_server(scene: fn()) { test_db.run(main.main, database.Migrations.steps, scene) }
+
+// The firm is in London, allows 30 minutes for travel, and begins on Monday 2027-02-01.
+pub fn with_london_server(scene: fn()) {
+  settings = ["TIME_ZONE=Europe/London", "TRAVEL_MINUTES=30"]
+  test_db.run(main.main, database.Migrations.steps, settings: settings, () => {
+    move_clock(scenarios.day * -28)
+    scene()
+  })
+}
 
 // The code of a 409.
 pub fn refusal(reply: Reply) -> Text {
@@ -136,6 +145,12 @@ pub fn open_hall(name: Str = "Oak", ordinary: Int = 3, concert: Int = 3) -> Hall
 pub fn Hall.used(self) -> (Int, Int) {
   listed = @manager.get("/contracts")
   (listed.int_at("items.0.ordinary_used"), listed.int_at("items.0.concert_used"))
+}
+
+// Books a visit in March, in a room of its own, and returns its id.
+pub fn Hall.visit_at(self, clock: Str, day: Int = 1) -> Int {
+  piano = add_piano(add_room(@venue, "Studio"), "Spinet", :ordinary)
+  book(@manager, piano, march(day, clock)).int_at("id")
 }
 
 pub fn assign(visit: Int, tuner: Int) -> Reply {

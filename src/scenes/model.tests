@@ -51,7 +51,7 @@ data World {
 
 fn set_up() -> World {
   kill()
-  start(["TIME_ZONE=America/New_York"])
+  start(["TIME_ZONE=America/New_York", "TRAVEL_MINUTES={rota.travel_minutes}"])
   venues = Venue.all.map(venue => add_venue(venue.name))
   rooms = Room.all.map(room => add_room(venues[Int(room.venue)], room.name))
   var world = World {
@@ -284,9 +284,30 @@ test "a busy night meets every refusal, so the comparison isn't an idle one" {
   with_server(() => {
     world = play(busy_night(0))
     expect world.outcomes.keys().sorted() == [
-      "200", "201", "204", "403", "404", "allowance_spent", "already_attended",
-      "already_canceled", "already_completed", "in_the_past", "no_contract", "not_attended",
+      "200", "201", "204", "403", "404", "allowance_spent", "already_attended", "already_canceled",
+      "already_completed", "in_the_past", "no_contract", "not_attended",
       "not_quiet", "not_started", "room_taken", "tuner_busy", "window_needed",
     ]
+  })
+}
+
+test "the server agrees with the model on either side of the travel time" {
+  with_server(() => {
+    world = play([
+      :book(:grand, 22),
+      :assign(0, :tom),
+      :book(:school_upright, 20),
+      :assign(0, :tom),
+      :book(:spinet, 20),
+      :assign(0, :tom),
+      :cancel(0, none),
+      :cancel(2, none),
+      :assign(1, :tom),
+      :book(:upright, 22),
+      :assign(0, :tom),
+      :book(:upright, 24),
+      :assign(0, :tom),
+    ])
+    expect world.outcomes.has("no_travel_time")
   })
 }

@@ -32,6 +32,8 @@ pub table Person | manages: Venue? | is_tuner: Bool {
   dispatcher     | none            | false
 }
 
+pub const travel_minutes = 60
+
 pub type Stage = requested | assigned | attended | completed | canceled
 
 pub data Entry {
@@ -60,10 +62,16 @@ pub fn Entry.contract(self) -> Contract? { contract_at(@venue(), @hour) }
 
 fn Entry.last_minute(self) -> Int { @hour * 60 + @piano.minutes }
 
-fn Entry.clashes_with(self, other: Entry) -> Bool {
+fn Entry.overlaps(self, other: Entry) -> Bool {
   other.stage != :canceled
     and other.id != @id
     and max(@hour, other.hour) * 60 < min(@last_minute(), other.last_minute())
+}
+
+fn Entry.clashes_with(self, other: Entry) -> Bool {
+  gap = max(@hour, other.hour) * 60 - min(@last_minute(), other.last_minute())
+  @overlaps(other)
+    or (other.stage != :canceled and other.venue() != @venue() and gap < travel_minutes)
 }
 
 fn Entry.has_its_quiet(self, windows: [Window]) -> Bool {
@@ -101,16 +109,21 @@ pub fn Rota.why_not_book(self, new: Entry) -> List<Text> {
     ("not_quiet", not new.has_its_quiet(@windows)),
     (
       "room_taken",
-      @entries.any(other => other.piano.room == new.piano.room and new.clashes_with(other)),
+      @entries.any(other => other.piano.room == new.piano.room and new.overlaps(other)),
     ),
   ])
 }
 
+// Here only the first reason may be given.
 pub fn Rota.why_not_assign(self, entry: Entry, tuner: Person) -> List<Text> {
-  those_that_apply([
+  theirs = @entries.filter(other => other.tuner == some(tuner))
+  var reasons = those_that_apply([
     ("already_{entry.stage}", entry.stage is :attended | :completed | :canceled),
-    ("tuner_busy", @entries.any(other => other.tuner == some(tuner) and entry.clashes_with(other))),
+    ("tuner_busy", theirs.any(other => entry.overlaps(other))),
+    ("no_travel_time", theirs.any(other => entry.clashes_with(other))),
   ])
+  reasons.truncate(1)
+  reasons
 }
 
 pub fn Rota.why_not_check_in(self, entry: Entry, by: Person) -> List<Text> {

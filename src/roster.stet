@@ -1,0 +1,47 @@
+// Reads what staffing.stet needs to know about tuners.
+import error
+import settings
+import sql { Row }
+import server/db { Tx }
+import ./access { Dispatcher, Rota }
+import ./periods { Period }
+import ./staffing { Appointment, Travel, Tuner }
+
+pub fn travel_from_settings() -> Travel {
+  Travel { time: 1m * (settings.int("TRAVEL_MINUTES", 0, 240) else 0) }
+}
+
+pub fn travel() -> Travel { Travel { time: settings.Given<Travel>.get().time } }
+
+pub fn no_such_tuner() -> error.Error {
+  error.new(404, "There's no such tuner.", code: "no_such_tuner")
+}
+
+// Writing the tuner's row makes their assignments take turns. So the loser of a race is run again
+// and told why it's refused, rather than being stopped by a constraint with no reason given.
+pub fn lock_tuner(dispatcher: Dispatcher, edit tx: Tx, id: Int) {
+  _ = tx.execute_one<Int>("""
+    update {access.all_accounts(dispatcher)} set name = name
+    where id = {id} and role = 'tuner' returning id
+    """)
+    else fail no_such_tuner()
+}
+
+data Assigned is Row { tuner_id: Int?, appointment: Appointment }
+
+// The tuners with these ids, in the same order, with all that bears on a visit inside `span`.
+pub fn read_tuners(edit tx: Tx, rota: Rota, ids: [Int], span: Period) -> List<Tuner> {
+  visits = tx.all<Assigned>("""
+    select tuner_id, venue_id, starts_at, ends_at from {visits_near(rota, span)}
+    where tuner_id = any({ids})
+    """)
+    .group_by(visit => visit.tuner_id)
+
+  ids.map(id => Tuner { id, visits: (visits.get(id) else []).map(visit => visit.appointment) })
+}
+
+// Those that could clash with a visit inside `span`.
+fn visits_near(rota: Rota, span: Period) -> sql.Rows<access.Visits> {
+  (from, until) = (span.starts_at - travel().time, span.ends_at + travel().time)
+  rota.visits.where("status <> 'canceled' and ends_at > {from} and starts_at < {until}")
+}
