@@ -119,6 +119,16 @@ pub Accounts is row_ids.Table {
 
 pub fn all_accounts(_: Dispatcher) -> sql.Writable<Accounts, sql.Everyone> { Accounts.rows() }
 
+// The tuners whose hours and rota entries they may read.
+pub fn visible_tuners(person: Person) -> sql.Rows<Accounts> {
+  tuners = Accounts.rows().read_only().where("role = 'tuner'")
+  match person.job {
+    :dispatcher => tuners
+    :manager(_) => fail error.forbidden()
+    :tuner(id) => tuners.where("id = {id}")
+  }
+}
+
 // ## Venues
 
 pub type Venues {}
@@ -272,14 +282,33 @@ fn visits_for(job: Job) -> sql.Writable<Visits, sql.Everyone> {
   }
 }
 
+// ## Weekly hours
+
+pub type WeeklyHours {}
+
+WeeklyHours is tables.Shared {
+  name = "weekly_hours"
+  fixed = ["tuner_id"]
+}
+
+pub fn all_hours(_: Dispatcher) -> sql.Writable<WeeklyHours, sql.Everyone> { WeeklyHours.rows() }
+
+pub fn visible_hours(person: Person) -> sql.Rows<WeeklyHours> {
+  WeeklyHours.rows()
+    .read_only()
+    .where("tuner_id in (select account.id from {visible_tuners(person)})")
+}
+
 // ## The rota
 
 // What decides whether a tuner is free, across all venues.
-pub data Rota { visits: sql.Rows<Visits> }
+pub data Rota { hours: sql.Rows<WeeklyHours>, visits: sql.Rows<Visits> }
 
-pub fn whole_rota(_: Dispatcher) -> Rota { Rota { visits: Visits.rows().read_only() } }
+pub fn whole_rota(_: Dispatcher) -> Rota {
+  Rota { hours: WeeklyHours.rows().read_only(), visits: Visits.rows().read_only() }
+}
 
 // A visit doesn't clash with itself.
-pub fn Rota.without_visit(take self, id: Int) -> Rota {
-  Rota { visits: @visits.where("id <> {id}") }
+pub fn Rota.without_visit(self, id: Int) -> Rota {
+  Rota { ..self, visits: @visits.where("id <> {id}") }
 }

@@ -29,7 +29,12 @@ pub fn day_parts(span: Period) -> List<DayPart> {
     midnight = (at + offset).round_down(24h) - offset
     var until = min(midnight + 24h, span.ends_at)
     if firm_zone.next_change(at) is some(change) { until = min(until, change) }
-    parts.push(DayPart { period: Period { starts_at: at, ends_at: until }, date: date_of(at), midnight })
+    parts.push(DayPart {
+      period: Period { starts_at: at, ends_at: until },
+      date: date_of(at),
+      midnight,
+    })
+
     at = until
   }
 

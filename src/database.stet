@@ -216,5 +216,10 @@ pub Migrations is db.Schema {
         """,
     ),
     db.step("validate_visit_day", "alter table visit validate constraint on_its_day_in_some_zone"),
+    // A tuner whose hours were never set has no row.
+    db.step(
+      "create_weekly_hours",
+      "create table weekly_hours (tuner_id bigint primary key references account, shifts jsonb not null)",
+    ),
   ]
 }

@@ -17,6 +17,7 @@ import ./pianos
 import ./quiet_windows
 import ./report
 import ./roster
+import ./tuners
 import ./venues
 import ./visits
 
@@ -33,6 +34,7 @@ fn add_routes(edit router: http.Router<access.Login>) {
   contracts.add_routes(edit router)
   quiet_windows.add_routes(edit router)
   visits.add_routes(edit router)
+  tuners.add_routes(edit router)
   report.add_routes(edit router)
   router.health("/healthz", () => true)
 }

@@ -1,11 +1,15 @@
 // Reads what staffing.stet needs to know about tuners.
 import error
+import json
 import settings
 import sql { Row }
 import server/db { Tx }
 import ./access { Dispatcher, Rota }
+import ./calendar { DayPart }
+import ./hours { Shift }
 import ./periods { Period }
 import ./staffing { Appointment, Travel, Tuner }
+import ./working_time { WorkingTime }
 
 pub fn travel_from_settings() -> Travel {
   Travel { time: 1m * (settings.int("TRAVEL_MINUTES", 0, 240) else 0) }
@@ -27,6 +31,28 @@ pub fn lock_tuner(dispatcher: Dispatcher, edit tx: Tx, id: Int) {
     else fail no_such_tuner()
 }
 
+// A tuner whose `hours` were never set has every hour.
+data Schedule { hours: List<Shift>? }
+
+fn Schedule.working_time(self, days: [DayPart]) -> WorkingTime {
+  weekly = if @hours is some(shifts) {
+    hours.worked_in(shifts, days)
+  } else {
+    days.map(day => day.period)
+  }
+
+  WorkingTime(weekly, [])
+}
+
+pub data StoredHours is Row { tuner_id: Int, shifts: json.AsText<List<Shift>> }
+
+// There's one for each of `ids`, in the same order.
+fn read_schedules(edit tx: Tx, rota: Rota, ids: [Int]) -> List<Schedule> {
+  stored = tx.all<StoredHours>("select * from {rota.hours} where tuner_id = any({ids})")
+  hours_of = Map.of(stored, row => (row.tuner_id, row.shifts.value))
+  ids.map(id => Schedule { hours: hours_of.get(id) })
+}
+
 data Assigned is Row { tuner_id: Int?, appointment: Appointment }
 
 // The tuners with these ids, in the same order, with all that bears on a visit inside `span`.
@@ -37,7 +63,12 @@ pub fn read_tuners(edit tx: Tx, rota: Rota, ids: [Int], span: Period) -> List<Tu
     """)
     .group_by(visit => visit.tuner_id)
 
-  ids.map(id => Tuner { id, visits: (visits.get(id) else []).map(visit => visit.appointment) })
+  (schedules, days) = (read_schedules(edit tx, rota, ids), calendar.day_parts(span))
+  List.filled_by(ids.size, i => Tuner {
+    id: ids[i],
+    working: schedules[i].working_time(days),
+    visits: (visits.get(ids[i]) else []).map(visit => visit.appointment),
+  })
 }
 
 // Those that could clash with a visit inside `span`.

@@ -4,6 +4,7 @@ import sql { Row }
 import server/row_ids { Id }
 import ./access { Venues }
 import ./periods { Period }
+import ./working_time { WorkingTime }
 
 // The least gap between a tuner's visits at different venues.
 pub data Travel { time: Duration } where time >= 0s
@@ -18,14 +19,16 @@ fn Appointment.clashes_with(self, other: Appointment, travel: Travel) -> Bool {
 }
 
 // `visits` leaves out those that are canceled, and the one that's being assigned.
-pub data Tuner { id: Int, visits: List<Appointment> }
+pub data Tuner { id: Int, working: WorkingTime, visits: List<Appointment> }
 
 pub table Refusal | message: error.Sentence {
+  off_duty        | "That tuner isn't working for the whole of the visit."
   tuner_busy      | "That tuner has another visit then."
   no_travel_time  | "That tuner wouldn't have time to travel between venues."
 }
 
 pub fn Tuner.refusal(self, wanted: Appointment, travel: Travel) -> Refusal? {
+  if not @working.covers(wanted.period) { return :off_duty }
   if @visits.any(other => other.period.overlaps(wanted.period)) { return :tuner_busy }
   if @visits.any(other => other.clashes_with(wanted, travel)) { return :no_travel_time }
   none

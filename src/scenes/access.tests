@@ -36,6 +36,7 @@ fn set_up_venue(name: Str) -> Customer {
   _ = assign(book(hall.manager, hall.grand, march(4, "09:00")).int_at("id"), colleague.id)
   _ = book(hall.manager, hall.grand, march(5, "09:00"))
   _ = helpers.promise(hall.manager, hall.foyer, march(5, "09:00"), march(5, "12:00"))
+  _ = helpers.set_hours(colleague.id, helpers.office_hours())
 
   readings: Sql = "select id, pitch_before, pitch_after from visit where status = 'completed'"
   Customer {
@@ -45,6 +46,7 @@ fn set_up_venue(name: Str) -> Customer {
       "/accounts/*",
       "/reports/*",
       "/visits/:id/tuner",
+      "PUT /tuners/*",
       "POST /venues",
       "POST /rooms",
       "POST DELETE /pianos/*",
@@ -54,7 +56,11 @@ fn set_up_venue(name: Str) -> Customer {
     leavers: [
       (leaver.client, dispatcher().new_request("DELETE", "/accounts/{leaver.id}/token", "")),
     ],
-    refused: [(tuner.client, "/contracts/*"), (tuner.client, "/quiet-windows/*")],
+    refused: [
+      (tuner.client, "/contracts/*"),
+      (tuner.client, "/quiet-windows/*"),
+      (hall.manager, "/tuners/*"),
+    ],
   }
 }
 

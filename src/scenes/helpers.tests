@@ -167,12 +167,37 @@ pub fn record(client: TestClient, visit: Int, before: Str = "437.5", after: Str 
   client.put("/visits/{visit}/readings", "\{\"pitch_before\":{before},\"pitch_after\":{after}}")
 }
 
+// Each shift is written like "mon 09:00 17:00".
+pub fn hours_terms(shifts: [Text]) -> Text {
+  items = shifts.map(shift => {
+    [day, from, to] = shift.words().list() else panic("a shift has three words")
+    json.object().put("day", day).put("from", from).put("to", to).finish()
+  })
+
+  "\{\"hours\":[{items.join(",")}]}"
+}
+
+pub fn set_hours(tuner: Int, shifts: [Text]) -> Reply {
+  dispatcher().put("/tuners/{tuner}/hours", hours_terms(shifts))
+}
+
+pub fn office_hours() -> List<Text> {
+  ["mon", "tue", "wed", "thu", "fri"].flat_map(day => ["{day} 09:00 12:00", "{day} 13:00 17:00"])
+}
+
+pub fn add_office_tuner(name: Str) -> User {
+  tuner = add_tuner(name)
+  expect set_hours(tuner.id, office_hours()).status() == 200
+  tuner
+}
+
 // Every row of the app's tables, as text.
 pub fn stored() -> List<List<Text?>> {
   test_db.rows("""
     select account::text from account union all select venue::text from venue
     union all select room::text from room union all select piano::text from piano
     union all select contract::text from contract union all select visit::text from visit
+    union all select weekly_hours::text from weekly_hours
     union all select quiet_window::text from quiet_window order by 1
     """)
 }

@@ -68,6 +68,8 @@ fn set_up_requests() -> List<(Int, Text, Text)> {
     (dee, "POST /contracts", contract_terms(hall.venue, "2029-01-01", 1, 1)),
     (dee, "DELETE /contracts/{renewal}", empty),
     (dee, "PUT /visits/{later}/tuner", "\{\"tuner_id\":{una.id}}"),
+    (dee, "PUT /tuners/{una.id}/hours", helpers.hours_terms(helpers.office_hours())),
+    (tom, "GET /tuners/{tom}/hours", empty),
     (dee, "GET /reports/untuned", empty),
     (ann, "GET /contracts", empty),
     (ann, "GET /quiet-windows", empty),
