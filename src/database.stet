@@ -221,5 +221,22 @@ pub Migrations is db.Schema {
       "create_weekly_hours",
       "create table weekly_hours (tuner_id bigint primary key references account, shifts jsonb not null)",
     ),
+    // An assigned visit can now be released, which is the only step back.
+    db_rules.on_update(
+      "status_moves_forward_or_is_released",
+      "visit",
+      """
+        new.status in (old.status, 'canceled') or (old.status, new.status) in (
+          ('requested', 'assigned'), ('assigned', 'attended'), ('attended', 'completed'),
+          ('assigned', 'requested'))
+        """,
+    ),
+    db_rules.on_update(
+      "tuner_changes_by_assignment_or_release",
+      "visit",
+      "new.status in ('assigned', 'requested') or new.tuner_id is not distinct from old.tuner_id",
+    ),
+    db_rules.drop("status_moves_forward"),
+    db_rules.drop("tuner_changes_by_assignment"),
   ]
 }

@@ -21,8 +21,9 @@ pub fn no_such_tuner() -> error.Error {
   error.new(404, "There's no such tuner.", code: "no_such_tuner")
 }
 
-// Writing the tuner's row makes their assignments take turns. So the loser of a race is run again
-// and told why it's refused, rather than being stopped by a constraint with no reason given.
+// Writing the tuner's row makes their assignments and the changes to their working time take turns.
+// So the loser of a race is run again on what the winner saved, rather than being stopped by a
+// constraint with no reason given.
 pub fn lock_tuner(dispatcher: Dispatcher, edit tx: Tx, id: Int) {
   _ = tx.execute_one<Int>("""
     update {access.all_accounts(dispatcher)} set name = name
@@ -32,7 +33,7 @@ pub fn lock_tuner(dispatcher: Dispatcher, edit tx: Tx, id: Int) {
 }
 
 // A tuner whose `hours` were never set has every hour.
-data Schedule { hours: List<Shift>? }
+pub type Schedule { hours: List<Shift>? }
 
 fn Schedule.working_time(self, days: [DayPart]) -> WorkingTime {
   weekly = if @hours is some(shifts) {
@@ -44,10 +45,14 @@ fn Schedule.working_time(self, days: [DayPart]) -> WorkingTime {
   WorkingTime(weekly, [])
 }
 
+pub fn Schedule.covers(self, visit: Period) -> Bool {
+  @working_time(calendar.day_parts(visit)).covers(visit)
+}
+
 pub data StoredHours is Row { tuner_id: Int, shifts: json.AsText<List<Shift>> }
 
 // There's one for each of `ids`, in the same order.
-fn read_schedules(edit tx: Tx, rota: Rota, ids: [Int]) -> List<Schedule> {
+pub fn read_schedules(edit tx: Tx, rota: Rota, ids: [Int]) -> List<Schedule> {
   stored = tx.all<StoredHours>("select * from {rota.hours} where tuner_id = any({ids})")
   hours_of = Map.of(stored, row => (row.tuner_id, row.shifts.value))
   ids.map(id => Schedule { hours: hours_of.get(id) })

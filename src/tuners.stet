@@ -1,4 +1,4 @@
-// The routes that say when tuners work.
+// The routes that say when tuners work. Each change releases the visits that no longer fit.
 import json { Json }
 import server/db { Tx }
 import server/http
@@ -6,6 +6,7 @@ import server/verbs { Verbs }
 import ./access { Dispatcher, Login, Person }
 import ./hours { Shift }
 import ./roster { StoredHours }
+import ./visits
 
 pub fn add_routes(edit router: http.Router<Login>) {
   router.query("GET /tuners/:id/hours", show_hours)
@@ -26,12 +27,13 @@ fn show_hours(person: Person, edit tx: Tx, id: Int) -> ShownHours {
 }
 
 data NewHours is Json { hours: List<Shift> }
+data ChangedHours is Json { hours: List<Shift>, released: List<Int> }
 
-fn set_hours(dispatcher: Dispatcher, edit tx: Tx, id: Int, new: NewHours) -> NewHours {
+fn set_hours(dispatcher: Dispatcher, edit tx: Tx, id: Int, new: NewHours) -> ChangedHours {
   roster.lock_tuner(dispatcher, edit tx, id)
   tx.execute("""
     insert into {access.all_hours(dispatcher)} (tuner_id, shifts) values ({id}, {json.AsText(new.hours)})
     on conflict (tuner_id) do update set shifts = excluded.shifts
     """)
-  new
+  ChangedHours { hours: new.hours, released: visits.release_off_duty(dispatcher, edit tx, id) }
 }

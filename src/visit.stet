@@ -46,7 +46,7 @@ pub fn Visit.is_waiting(self) -> Bool { @status is :requested | :assigned }
 
 pub data Readings is Json { pitch_before: Pitch, pitch_after: Pitch }
 
-pub type Action = assign(Int) | check_in | record(Readings) | cancel
+pub type Action = assign(Int) | release | check_in | record(Readings) | cancel
 
 pub table Refusal   | http_status: u16 | message: error.Sentence {
   not_allowed       | 403              | "You may not do that to this visit."
@@ -109,9 +109,16 @@ pub fn Visit.after(self, by: Job, action: Action, now: Moment) -> Visit fails Re
       and (fails or result == Visit { ..self, status: :assigned, tuner_id: named })
   }
 
+  // The dispatcher can release it, which only takes its tuner away if it hasn't started.
+  claim if action == :release { succeeds == (by == :dispatcher and is_waiting) }
+  claim if action == :release and succeeds {
+    result
+      == if now < @starts_at { Visit { ..self, status: :requested, tuner_id: none } } else { self }
+  }
+
   // Only the dispatcher chooses the tuner, and nobody takes over another's attendance.
   claim if succeeds and result.tuner_id != @tuner_id {
-    by == :dispatcher and action is :assign(_) and not was_attended
+    by == :dispatcher and action is :assign(_) | :release and not was_attended
   }
 
   claim if succeeds and @status == :attended { result.status is :attended | :completed | :canceled }
@@ -141,6 +148,8 @@ pub fn Visit.after(self, by: Job, action: Action, now: Moment) -> Visit fails Re
 
   match action {
     :assign(tuner_id) => Visit { ..self, status: :assigned, tuner_id }
+    :release if now < @starts_at => Visit { ..self, status: :requested, tuner_id: none }
+    :release => self
     :check_in => Visit { ..self, status: :attended }
     :record(given) => Visit {
       ..self,
@@ -154,7 +163,7 @@ pub fn Visit.after(self, by: Job, action: Action, now: Moment) -> Visit fails Re
 
 fn Visit.allows(self, by: Job, action: Action) -> Bool {
   match by {
-    :dispatcher => action is :assign(_) | :cancel
+    :dispatcher => action is :assign(_) | :release | :cancel
     :manager(venue_id) => venue_id == @venue_id and action is :cancel
     :tuner(id) => @tuner_id == some(id) and action is :check_in | :record(_)
   }

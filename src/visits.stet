@@ -155,6 +155,29 @@ fn assign_tuner(dispatcher: Dispatcher, edit tx: Tx, id: Int, chosen: Assignment
   change_visit(access.as_person(dispatcher), edit tx, id, :assign(chosen.tuner_id))
 }
 
+// Call this after any change to a tuner's hours or entries. It returns the ids that it released, by
+// start.
+pub fn release_off_duty(dispatcher: Dispatcher, edit tx: Tx, tuner_id: Int) -> List<Int> {
+  assigned = tx.all<Visit>("""
+    select * from {access.all_visits(dispatcher)}
+    where tuner_id = {tuner_id} and status = 'assigned' and ends_at > {Clock.now()}
+    order by starts_at
+    """)
+  [schedule] = roster.read_schedules(edit tx, access.whole_rota(dispatcher), [tuner_id])
+    else panic("there's one for each id")
+
+  var released = List<Int>()
+  for visit in assigned {
+    if schedule.covers(visit.period()) { continue }
+
+    // This leaves it as it is if it has started by now.
+    changed = change_visit(access.as_person(dispatcher), edit tx, visit.id, :release)
+    if changed.status == :requested { released.push(visit.id) }
+  }
+
+  released
+}
+
 fn check_in(person: Person, edit tx: Tx, id: Int) -> Visit {
   claim if succeeds { result.status == :attended and is_its_tuner(person, result) }
 

@@ -7,6 +7,7 @@ import server/access_test { Customer }
 import server/request_search
 import server/scenarios { Reply, TestClient, anonymous, move_clock }
 import server/test_db
+import /src/hours { Weekday }
 import ./helpers {
   add_manager, add_piano, add_tuner, assign, book, cancel, check_in, dispatcher, march, open_hall,
   record, stored, with_server,
@@ -36,6 +37,7 @@ fn set_up_venue(name: Str) -> Customer {
   _ = assign(book(hall.manager, hall.grand, march(4, "09:00")).int_at("id"), colleague.id)
   _ = book(hall.manager, hall.grand, march(5, "09:00"))
   _ = helpers.promise(hall.manager, hall.foyer, march(5, "09:00"), march(5, "12:00"))
+  for day in Weekday.all { _ = helpers.set_hours(tuner.id, ["{day} 00:00 24:00"]) }
   _ = helpers.set_hours(colleague.id, helpers.office_hours())
 
   readings: Sql = "select id, pitch_before, pitch_after from visit where status = 'completed'"

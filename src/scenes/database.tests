@@ -256,3 +256,18 @@ test "a visit that the first release booked can still be worked on" {
     expect helpers.record(tom.client, 1).text_at("day") == "2027-03-01"
   })
 }
+
+test "the database lets a visit step back only from assigned to requested, with no tuner" {
+  with_server(() => {
+    (hall, tom) = (open_hall(), add_tuner("tom").id)
+    id = book(hall.manager, hall.upright, march(2, "09:00")).int_at("id")
+    _ = assign(id, tom)
+    release: sql.Statement = "update visit set status = 'requested', tuner_id = null"
+    expect_broken("fits_its_status", "update visit set status = 'requested'")
+    expect failure_of(release) is none
+
+    _ = assign(id, tom)
+    expect failure_of("update visit set status = 'attended'") is none
+    expect_broken("attendance_is_final", release)
+  })
+}

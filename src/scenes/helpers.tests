@@ -2,6 +2,7 @@
 // clock. The clock starts on Monday 2027-03-01, just after 09:00 UTC.
 import json
 import keys { FakeKeys }
+import tasks
 import server/db { Schema }
 import server/scenarios { Reply, TestClient, as_user, move_clock }
 import server/test_db
@@ -25,6 +26,25 @@ pub fn with_london_server(scene: fn()) {
     move_clock(scenarios.day * -28)
     scene()
   })
+}
+
+// Sends two requests at once. The first starts `delay` steps after the second, or before it if
+// that's negative.
+pub fn race(
+  delay: Int,
+  first: concurrent fn() -> Reply,
+  second: concurrent fn() -> Reply,
+) -> (Reply, Reply) {
+  tasks.all(
+    () => {
+      for _ in 0..max(delay, 0) { _ = tasks.sleep(0s) }
+      first()
+    },
+    () => {
+      for _ in 0..max(-delay, 0) { _ = tasks.sleep(0s) }
+      second()
+    },
+  )
 }
 
 // The code of a 409.
@@ -180,6 +200,8 @@ pub fn hours_terms(shifts: [Text]) -> Text {
 pub fn set_hours(tuner: Int, shifts: [Text]) -> Reply {
   dispatcher().put("/tuners/{tuner}/hours", hours_terms(shifts))
 }
+
+pub fn released(reply: Reply) -> List<Int> { json.decode<List<Int>>(reply.json_at("released")) }
 
 pub fn office_hours() -> List<Text> {
   ["mon", "tue", "wed", "thu", "fri"].flat_map(day => ["{day} 09:00 12:00", "{day} 13:00 17:00"])
