@@ -299,13 +299,38 @@ pub fn visible_hours(person: Person) -> sql.Rows<WeeklyHours> {
     .where("tuner_id in (select account.id from {visible_tuners(person)})")
 }
 
+// ## Rota entries
+
+pub type RotaEntries {}
+
+RotaEntries is tables.Shared {
+  name = "rota_entry"
+  fixed = ["tuner_id", "kind", "starts_at", "ends_at"]
+}
+
+pub fn all_entries(_: Dispatcher) -> sql.Writable<RotaEntries, sql.Everyone> { RotaEntries.rows() }
+
+pub fn visible_entries(person: Person) -> sql.Rows<RotaEntries> {
+  RotaEntries.rows()
+    .read_only()
+    .where("tuner_id in (select account.id from {visible_tuners(person)})")
+}
+
 // ## The rota
 
 // What decides whether a tuner is free, across all venues.
-pub data Rota { hours: sql.Rows<WeeklyHours>, visits: sql.Rows<Visits> }
+pub data Rota {
+  hours: sql.Rows<WeeklyHours>,
+  entries: sql.Rows<RotaEntries>,
+  visits: sql.Rows<Visits>,
+}
 
 pub fn whole_rota(_: Dispatcher) -> Rota {
-  Rota { hours: WeeklyHours.rows().read_only(), visits: Visits.rows().read_only() }
+  Rota {
+    hours: WeeklyHours.rows().read_only(),
+    entries: RotaEntries.rows().read_only(),
+    visits: Visits.rows().read_only(),
+  }
 }
 
 // A visit doesn't clash with itself.

@@ -238,5 +238,18 @@ pub Migrations is db.Schema {
     ),
     db_rules.drop("status_moves_forward"),
     db_rules.drop("tuner_changes_by_assignment"),
+    db.step(
+      "create_rota_entry",
+      """
+        create table rota_entry (
+          id bigserial primary key,
+          tuner_id bigint not null references account,
+          kind text not null check (kind in ('leave', 'overtime')),
+          starts_at timestamptz not null,
+          ends_at timestamptz not null check (ends_at > starts_at));
+        create index entry_by_tuner on rota_entry (tuner_id, ends_at);
+        create index entry_by_time on rota_entry (starts_at, id)
+        """,
+    ),
   ]
 }

@@ -9,7 +9,7 @@ import ./calendar { DayPart }
 import ./hours { Shift }
 import ./periods { Period }
 import ./staffing { Appointment, Travel, Tuner }
-import ./working_time { WorkingTime }
+import ./working_time { Entry, WorkingTime }
 
 pub fn travel_from_settings() -> Travel {
   Travel { time: 1m * (settings.int("TRAVEL_MINUTES", 0, 240) else 0) }
@@ -33,29 +33,41 @@ pub fn lock_tuner(dispatcher: Dispatcher, edit tx: Tx, id: Int) {
 }
 
 // A tuner whose `hours` were never set has every hour.
-pub type Schedule { hours: List<Shift>? }
+pub type Schedule { hours: List<Shift>?, entries: List<Entry> }
 
-fn Schedule.working_time(self, days: [DayPart]) -> WorkingTime {
+// It's only right inside `span`, whose parts are `days`.
+fn Schedule.working_time(self, span: Period, days: [DayPart]) -> WorkingTime {
   weekly = if @hours is some(shifts) {
     hours.worked_in(shifts, days)
   } else {
     days.map(day => day.period)
   }
 
-  WorkingTime(weekly, [])
+  WorkingTime(weekly, @entries.filter(entry => entry.period.overlaps(span)))
 }
 
 pub fn Schedule.covers(self, visit: Period) -> Bool {
-  @working_time(calendar.day_parts(visit)).covers(visit)
+  @working_time(visit, calendar.day_parts(visit)).covers(visit)
 }
 
 pub data StoredHours is Row { tuner_id: Int, shifts: json.AsText<List<Shift>> }
 
-// There's one for each of `ids`, in the same order.
-pub fn read_schedules(edit tx: Tx, rota: Rota, ids: [Int]) -> List<Schedule> {
+data StoredEntry is Row { tuner_id: Int, entry: Entry }
+
+// There's one for each of `ids`, in the same order, with the entries that overlap `span`.
+pub fn read_schedules(edit tx: Tx, rota: Rota, ids: [Int], span: Period) -> List<Schedule> {
   stored = tx.all<StoredHours>("select * from {rota.hours} where tuner_id = any({ids})")
   hours_of = Map.of(stored, row => (row.tuner_id, row.shifts.value))
-  ids.map(id => Schedule { hours: hours_of.get(id) })
+  entries_of = tx.all<StoredEntry>("""
+    select tuner_id, kind, starts_at, ends_at from {rota.entries}
+    where tuner_id = any({ids}) and ends_at > {span.starts_at} and starts_at < {span.ends_at}
+    """)
+    .group_by(row => row.tuner_id)
+
+  ids.map(id => Schedule {
+    hours: hours_of.get(id),
+    entries: (entries_of.get(id) else []).map(row => row.entry),
+  })
 }
 
 data Assigned is Row { tuner_id: Int?, appointment: Appointment }
@@ -68,10 +80,10 @@ pub fn read_tuners(edit tx: Tx, rota: Rota, ids: [Int], span: Period) -> List<Tu
     """)
     .group_by(visit => visit.tuner_id)
 
-  (schedules, days) = (read_schedules(edit tx, rota, ids), calendar.day_parts(span))
+  (schedules, days) = (read_schedules(edit tx, rota, ids, span), calendar.day_parts(span))
   List.filled_by(ids.size, i => Tuner {
     id: ids[i],
-    working: schedules[i].working_time(days),
+    working: schedules[i].working_time(span, days),
     visits: (visits.get(ids[i]) else []).map(visit => visit.appointment),
   })
 }

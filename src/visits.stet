@@ -163,7 +163,9 @@ pub fn release_off_duty(dispatcher: Dispatcher, edit tx: Tx, tuner_id: Int) -> L
     where tuner_id = {tuner_id} and status = 'assigned' and ends_at > {Clock.now()}
     order by starts_at
     """)
-  [schedule] = roster.read_schedules(edit tx, access.whole_rota(dispatcher), [tuner_id])
+  (first, last) = (assigned.first() else return [], assigned[assigned.size - 1])
+  span = Period { starts_at: first.starts_at, ends_at: last.ends_at }  // They never overlap.
+  [schedule] = roster.read_schedules(edit tx, access.whole_rota(dispatcher), [tuner_id], span)
     else panic("there's one for each id")
 
   var released = List<Int>()

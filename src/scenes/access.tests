@@ -37,7 +37,11 @@ fn set_up_venue(name: Str) -> Customer {
   _ = assign(book(hall.manager, hall.grand, march(4, "09:00")).int_at("id"), colleague.id)
   _ = book(hall.manager, hall.grand, march(5, "09:00"))
   _ = helpers.promise(hall.manager, hall.foyer, march(5, "09:00"), march(5, "12:00"))
-  for day in Weekday.all { _ = helpers.set_hours(tuner.id, ["{day} 00:00 24:00"]) }
+  _ = helpers.set_hours(tuner.id, Weekday.all.map(day => "{day} 00:00 24:00"))
+  for kind in ["leave", "overtime"] {
+    _ = helpers.add_entry(tuner.id, kind, march(6, "09:00"), march(7, "09:00"))
+  }
+
   _ = helpers.set_hours(colleague.id, helpers.office_hours())
 
   readings: Sql = "select id, pitch_before, pitch_after from visit where status = 'completed'"
@@ -49,6 +53,7 @@ fn set_up_venue(name: Str) -> Customer {
       "/reports/*",
       "/visits/:id/tuner",
       "PUT /tuners/*",
+      "POST DELETE /rota-entries/*",
       "POST /venues",
       "POST /rooms",
       "POST DELETE /pianos/*",
@@ -62,6 +67,7 @@ fn set_up_venue(name: Str) -> Customer {
       (tuner.client, "/contracts/*"),
       (tuner.client, "/quiet-windows/*"),
       (hall.manager, "/tuners/*"),
+      (hall.manager, "/rota-entries/*"),
     ],
   }
 }

@@ -29,7 +29,7 @@ pub fn with_london_server(scene: fn()) {
 }
 
 // Sends two requests at once. The first starts `delay` steps after the second, or before it if
-// that's negative.
+// that's negative. A step is 10 ms, and a write takes about eight in a scene.
 pub fn race(
   delay: Int,
   first: concurrent fn() -> Reply,
@@ -37,11 +37,11 @@ pub fn race(
 ) -> (Reply, Reply) {
   tasks.all(
     () => {
-      for _ in 0..max(delay, 0) { _ = tasks.sleep(0s) }
+      _ = tasks.sleep(10ms * max(delay, 0))
       first()
     },
     () => {
-      for _ in 0..max(-delay, 0) { _ = tasks.sleep(0s) }
+      _ = tasks.sleep(10ms * max(-delay, 0))
       second()
     },
   )
@@ -201,6 +201,21 @@ pub fn set_hours(tuner: Int, shifts: [Text]) -> Reply {
   dispatcher().put("/tuners/{tuner}/hours", hours_terms(shifts))
 }
 
+pub fn entry_terms(tuner: Int, kind: Str, from: Str, until: Str) -> Text {
+  json.object()
+    .put("tuner_id", tuner)
+    .put("kind", kind)
+    .put("starts_at", from)
+    .put("ends_at", until)
+    .finish()
+}
+
+pub fn add_entry(tuner: Int, kind: Str, from: Str, until: Str) -> Reply {
+  dispatcher().post("/rota-entries", entry_terms(tuner, kind, from, until))
+}
+
+pub fn remove_entry(id: Int) -> Reply { dispatcher().delete("/rota-entries/{id}") }
+
 pub fn released(reply: Reply) -> List<Int> { json.decode<List<Int>>(reply.json_at("released")) }
 
 pub fn office_hours() -> List<Text> {
@@ -220,6 +235,7 @@ pub fn stored() -> List<List<Text?>> {
     union all select room::text from room union all select piano::text from piano
     union all select contract::text from contract union all select visit::text from visit
     union all select weekly_hours::text from weekly_hours
+    union all select rota_entry::text from rota_entry
     union all select quiet_window::text from quiet_window order by 1
     """)
 }

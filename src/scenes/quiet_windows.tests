@@ -1,5 +1,4 @@
 import keys
-import tasks
 import server/scenarios
 import ./helpers {
   add_manager, add_room, add_tuner, add_venue, assign, book, cancel, check_in, dispatcher, march,
@@ -82,9 +81,11 @@ test "a window is kept while the tuner is at work, and not once they've finished
 }
 
 test "when a booking races its window's withdrawal, just one succeeds" {
+  delay = each(-8..=8)
   with_server(() => {
     hall = open_hall()
-    (booked, withdrawn) = tasks.all(
+    (booked, withdrawn) = helpers.race(
+      delay,
       () => book(hall.manager, hall.grand, march(2, "09:00")),
       () => hall.manager.delete("/quiet-windows/{hall.window}"),
     )

@@ -54,6 +54,7 @@ fn set_up_requests() -> List<(Int, Text, Text)> {
   renewal = add_contract(hall.venue, "2028-01-01", 1, 1).int_at("id")
   (from, until) = (march(20, "09:00"), march(20, "12:00"))
   window = promise(hall.manager, hall.foyer, from, until).int_at("id")
+  leave = helpers.add_entry(tom, "leave", from, until).int_at("id")
   (una, empty) = (add_tuner("una"), "\{}")
 
   var requests: List<(Int, Text, Text)> = [
@@ -70,6 +71,9 @@ fn set_up_requests() -> List<(Int, Text, Text)> {
     (dee, "PUT /visits/{later}/tuner", "\{\"tuner_id\":{una.id}}"),
     (dee, "PUT /tuners/{una.id}/hours", helpers.hours_terms(helpers.office_hours())),
     (tom, "GET /tuners/{tom}/hours", empty),
+    (dee, "POST /rota-entries", helpers.entry_terms(tom, "overtime", from, until)),
+    (dee, "DELETE /rota-entries/{leave}", empty),
+    (tom, "GET /rota-entries", empty),
     (dee, "GET /reports/untuned", empty),
     (ann, "GET /contracts", empty),
     (ann, "GET /quiet-windows", empty),
