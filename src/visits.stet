@@ -1,7 +1,7 @@
 // The routes for visits. booking.stet decides what may be booked, and visit.stet what may change.
 import error
 import json { Json }
-import sql
+import sql { Row }
 import server/db { Db, Page, Tx }
 import server/http { Created }
 import server/row_ids { Id }
@@ -15,11 +15,13 @@ import ./inputs { Paging, Time }
 import ./periods { Period }
 import ./pianos { Piano }
 import ./roster
+import ./staffing { Tuner }
 import ./visit { Action, Readings, Status, Visit }
 
 pub fn add_routes(edit router: http.Router<Login>) {
   router.query("GET /visits", list_visits)
   router.query("GET /visits/:id", show_visit)
+  router.query("GET /visits/:id/free-tuners", list_free_tuners)
   router.change("POST /visits", request_visit)
   router.change("PUT /visits/:id/tuner", assign_tuner)
   router.change("POST /visits/:id/check-in", check_in)
@@ -144,8 +146,7 @@ fn assign_tuner(dispatcher: Dispatcher, edit tx: Tx, id: Int, chosen: Assignment
 
   // Otherwise `change_visit` refuses it, and its reason comes first.
   if wanted.is_waiting() {
-    rota = access.whole_rota(dispatcher).without_visit(id)
-    [tuner] = roster.read_tuners(edit tx, rota, [chosen.tuner_id], wanted.period())
+    [tuner] = read_candidates(dispatcher, edit tx, wanted, [chosen.tuner_id])
       else panic("there's one for each id")
     if tuner.refusal(wanted.appointment(), roster.travel()) is some(reason) {
       fail error.conflict(reason.message, code: "{reason}")
@@ -153,6 +154,35 @@ fn assign_tuner(dispatcher: Dispatcher, edit tx: Tx, id: Int, chosen: Assignment
   }
 
   change_visit(access.as_person(dispatcher), edit tx, id, :assign(chosen.tuner_id))
+}
+
+fn read_candidates(
+  dispatcher: Dispatcher,
+  edit tx: Tx,
+  wanted: Visit,
+  tuner_ids: [Int],
+) -> List<Tuner> {
+  rota = access.whole_rota(dispatcher).without_visit(wanted.id)
+  roster.read_tuners(edit tx, rota, tuner_ids, wanted.period())
+}
+
+data FreeTuner is Json, Row { id: Int, name: Text }
+
+fn list_free_tuners(
+  dispatcher: Dispatcher,
+  edit tx: Tx,
+  id: Int,
+  paging: Paging,
+) -> Page<FreeTuner> {
+  wanted = error.found(tx.find<Visit>(access.all_visits(dispatcher), id))
+  tuners = access.visible_tuners(access.as_person(dispatcher))
+  everyone = tx.all<Int>("select id from {tuners}")
+  free = read_candidates(dispatcher, edit tx, wanted, everyone)
+    .filter(
+      tuner => wanted.is_waiting() and tuner.refusal(wanted.appointment(), roster.travel()) is none
+    )
+    .map(tuner => tuner.id)
+  tx.page<FreeTuner>(tuners.where("id = any({free})"), "id", paging.page())
 }
 
 // Call this after any change to a tuner's hours or entries. It returns the ids that it released, by

@@ -52,6 +52,7 @@ fn set_up_venue(name: Str) -> Customer {
       "/accounts/*",
       "/reports/*",
       "/visits/:id/tuner",
+      "/visits/:id/free-tuners",
       "PUT /tuners/*",
       "POST DELETE /rota-entries/*",
       "POST /venues",

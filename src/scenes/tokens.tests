@@ -74,6 +74,7 @@ fn set_up_requests() -> List<(Int, Text, Text)> {
     (dee, "POST /rota-entries", helpers.entry_terms(tom, "overtime", from, until)),
     (dee, "DELETE /rota-entries/{leave}", empty),
     (tom, "GET /rota-entries", empty),
+    (dee, "GET /visits/{later}/free-tuners", empty),
     (dee, "GET /reports/untuned", empty),
     (ann, "GET /contracts", empty),
     (ann, "GET /quiet-windows", empty),
