@@ -119,9 +119,11 @@ pub Accounts is row_ids.Table {
 
 pub fn all_accounts(_: Dispatcher) -> sql.Writable<Accounts, sql.Everyone> { Accounts.rows() }
 
+fn all_tuners() -> sql.Rows<Accounts> { Accounts.rows().read_only().where("role = 'tuner'") }
+
 // The tuners whose hours and rota entries they may read.
 pub fn visible_tuners(person: Person) -> sql.Rows<Accounts> {
-  tuners = Accounts.rows().read_only().where("role = 'tuner'")
+  tuners = all_tuners()
   match person.job {
     :dispatcher => tuners
     :manager(_) => fail error.forbidden()
@@ -320,13 +322,26 @@ pub fn visible_entries(person: Person) -> sql.Rows<RotaEntries> {
 
 // What decides whether a tuner is free, across all venues.
 pub data Rota {
+  tuners: sql.Rows<Accounts>,
   hours: sql.Rows<WeeklyHours>,
   entries: sql.Rows<RotaEntries>,
   visits: sql.Rows<Visits>,
 }
 
-pub fn whole_rota(_: Dispatcher) -> Rota {
+pub fn whole_rota(_: Dispatcher) -> Rota { rota() }
+
+// Free times are the one reply to a manager that may depend on other venues, so a limit keeps this
+// to their module.
+pub fn rota_for_free_times(person: Person) -> Rota {
+  match person.job {
+    :dispatcher | :manager(_) => rota()
+    :tuner(_) => fail error.forbidden()
+  }
+}
+
+fn rota() -> Rota {
   Rota {
+    tuners: all_tuners(),
     hours: WeeklyHours.rows().read_only(),
     entries: RotaEntries.rows().read_only(),
     visits: Visits.rows().read_only(),

@@ -40,3 +40,20 @@ pub fn day_parts(span: Period) -> List<DayPart> {
 
   parts
 }
+
+// Each moment on those dates at which the clocks show the hour or the half hour, in order.
+pub fn half_hours(first: Date, last: Date) -> List<Moment> {
+  // No zone is a whole day from UTC.
+  around = Period { starts_at: first.start_of_day() - 24h, ends_at: last.start_of_day() + 48h }
+  var moments = List<Moment>()
+  for part in day_parts(around) {
+    if not first <= part.date <= last { continue }
+    var at = part.midnight + (part.period.starts_at - part.midnight).round_up(30m)
+    while at < part.period.ends_at {
+      moments.push(at)
+      at += 30m
+    }
+  }
+
+  moments
+}

@@ -13,6 +13,7 @@ import ./accounts
 import ./calendar
 import ./contracts
 import ./database
+import ./free_times
 import ./pianos
 import ./quiet_windows
 import ./report
@@ -35,6 +36,7 @@ fn add_routes(edit router: http.Router<access.Login>) {
   quiet_windows.add_routes(edit router)
   visits.add_routes(edit router)
   tuners.add_routes(edit router)
+  free_times.add_routes(edit router)
   report.add_routes(edit router)
   router.health("/healthz", () => true)
 }

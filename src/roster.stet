@@ -8,7 +8,7 @@ import ./access { Dispatcher, Rota }
 import ./calendar { DayPart }
 import ./hours { Shift }
 import ./periods { Period }
-import ./staffing { Appointment, Travel, Tuner }
+import ./staffing { Appointment, Staff, Travel, Tuner }
 import ./working_time { Entry, WorkingTime }
 
 pub fn travel_from_settings() -> Travel {
@@ -86,6 +86,17 @@ pub fn read_tuners(edit tx: Tx, rota: Rota, ids: [Int], span: Period) -> List<Tu
     working: schedules[i].working_time(span, days),
     visits: (visits.get(ids[i]) else []).map(visit => visit.appointment),
   })
+}
+
+pub fn read_staff(edit tx: Tx, rota: Rota, span: Period) -> Staff {
+  ids = tx.all<Int>("select id from {rota.tuners}")
+  Staff {
+    tuners: read_tuners(edit tx, rota, ids, span),
+    requested: tx.all<Appointment>("""
+      select venue_id, starts_at, ends_at from {visits_near(rota, span)} where status = 'requested'
+      """),
+    travel: travel(),
+  }
 }
 
 // Those that could clash with a visit inside `span`.

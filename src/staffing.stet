@@ -33,3 +33,11 @@ pub fn Tuner.refusal(self, wanted: Appointment, travel: Travel) -> Refusal? {
   if @visits.any(other => other.clashes_with(wanted, travel)) { return :no_travel_time }
   none
 }
+
+// The firm's tuners, and the visits at any venue that are waiting for one.
+pub data Staff { tuners: List<Tuner>, requested: List<Appointment>, travel: Travel }
+
+pub fn Staff.can_spare_a_tuner(self, wanted: Appointment) -> Bool {
+  @tuners.count(tuner => tuner.refusal(wanted, @travel) is none)
+    > @requested.count(other => other.clashes_with(wanted, @travel))
+}

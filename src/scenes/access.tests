@@ -43,6 +43,7 @@ fn set_up_venue(name: Str) -> Customer {
   }
 
   _ = helpers.set_hours(colleague.id, helpers.office_hours())
+  _ = hall.manager.get("/pianos/{hall.upright}/free-times?from=2027-03-08&to=2027-03-08")
 
   readings: Sql = "select id, pitch_before, pitch_after from visit where status = 'completed'"
   Customer {
@@ -67,6 +68,7 @@ fn set_up_venue(name: Str) -> Customer {
     refused: [
       (tuner.client, "/contracts/*"),
       (tuner.client, "/quiet-windows/*"),
+      (tuner.client, "/pianos/:id/free-times"),
       (hall.manager, "/tuners/*"),
       (hall.manager, "/rota-entries/*"),
     ],
@@ -75,7 +77,10 @@ fn set_up_venue(name: Str) -> Customer {
 
 test "each route keeps venues apart" {
   set_time_limit(5m)
-  access_test.run(with_server, set_up_venue, read_rows: test_db.rows)
+
+  // Free times may depend on other venues' visits, and two venues can be offered the same page.
+  allowed: List<access_test.Exception> = [:shared_reply("GET /pianos/:id/free-times")]
+  access_test.run(with_server, set_up_venue, allowed, read_rows: test_db.rows)
 }
 
 // Each search takes several seconds.

@@ -21,6 +21,23 @@ fn start_work(hall: Hall, piano: Int, tuner: User) -> Int {
   id
 }
 
+// Free times may depend on a secret visit, but only by running short of tuners. With these to spare
+// they don't, so that route has to give the same bytes too.
+fn add_spare_tuners() {
+  for name in ["vic", "wes"] { _ = add_tuner(name) }
+}
+
+fn free_times_of(hall: Hall) -> List<Text> {
+  var paths = List<Text>()
+  for piano in [hall.upright, hall.grand] {
+    for day in ["01", "03", "20"] {
+      paths.push("/pianos/{piano}/free-times?from=2027-03-{day}&to=2027-03-31")
+    }
+  }
+
+  paths
+}
+
 // The search can't make these requests with a visit's id that it was never sent.
 fn pry(outsiders: [TestClient], visit: Int) {
   for client in outsiders {
@@ -34,6 +51,7 @@ test "neither a manager nor a tuner can tell what another venue has or does" {
   two_worlds.run(with_server, worlds => {
     (oak, tom) = (open_hall("Oak"), add_tuner("tom"))
     (elm, una) = (open_hall("Elm"), add_tuner("una"))
+    add_spare_tuners()
     _ = start_work(oak, oak.upright, tom)
     outsiders = [oak.manager, tom.client]
     secret = worlds.secretly(owner: elm.manager, outsiders, () => {
@@ -45,6 +63,7 @@ test "neither a manager nor a tuner can tell what another venue has or does" {
     })
 
     pry(outsiders, secret.int_at("id"))
+    worlds.also_get(free_times_of(oak) + free_times_of(elm))
 
     // Oak asks for the same time with the same key, before and after promising its own quiet.
     expect refusal(book(oak.manager, oak.grand, march(20, "09:00"))) == "not_quiet"
@@ -54,18 +73,22 @@ test "neither a manager nor a tuner can tell what another venue has or does" {
   })
 }
 
-test "a tuner's visit is hidden from the other venues that they serve, and from other tuners" {
+test "a tuner's visit, hours and leave are hidden from their other venues, and from other tuners" {
   set_time_limit(5m)
   two_worlds.run(with_server, worlds => {
     (oak, elm, tom, una) = (open_hall("Oak"), open_hall("Elm"), add_tuner("tom"), add_tuner("una"))
     _ = assign(book(oak.manager, oak.upright, march(2, "09:00")).int_at("id"), tom.id)
+    add_spare_tuners()
     _ = start_work(elm, elm.upright, una)
     outsiders = [oak.manager, una.client]
     secret = worlds.secretly(owner: tom.client, outsiders, () => {
+      _ = helpers.set_hours(tom.id, helpers.office_hours())
+      _ = helpers.add_entry(tom.id, "leave", march(4, "00:00"), march(5, "00:00"))
       assign(book(elm.manager, elm.grand, march(3, "09:00")).int_at("id"), tom.id)
     })
 
     pry(outsiders, secret.int_at("id"))
+    worlds.also_get(free_times_of(oak) + free_times_of(elm))
     expect book(oak.manager, oak.grand, march(3, "09:00")).status() == 201
   })
 }

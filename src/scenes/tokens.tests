@@ -76,6 +76,7 @@ fn set_up_requests() -> List<(Int, Text, Text)> {
     (tom, "GET /rota-entries", empty),
     (dee, "GET /visits/{later}/free-tuners", empty),
     (dee, "GET /reports/untuned", empty),
+    (ann, "GET /pianos/{hall.upright}/free-times?from=2027-03-20&to=2027-03-20", empty),
     (ann, "GET /contracts", empty),
     (ann, "GET /quiet-windows", empty),
     (ann, "POST /quiet-windows", window_terms(hall.stage, from, until)),
