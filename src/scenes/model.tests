@@ -10,14 +10,15 @@ import ./helpers {
   User, add_contract, add_manager, add_piano, add_room, add_tuner, add_venue, assign, book, cancel,
   check_in, dispatcher, promise, record, with_server,
 }
-import ./rota { Contract, Entry, Person, Piano, Room, Rota, Venue, Window }
+import ./rota { Contract, Entry, Person, Piano, Room, Rota, Spell, Venue, Window }
 
 with scenarios
 with Keys, keys.KeyChecks = helpers.fake_keys()
 
 type Hour = Int where 20 <= it <= 27
 type Hours = Int where 1 <= it <= 4
-type Pick = Int where 0 <= it <= 5  // counts back from the newest visit or window
+type Length = Int where 0 <= it <= 8
+type Pick = Int where 0 <= it <= 5  // counts back from the newest visit, window or spell
 type Tuner = Person where it.is_tuner
 
 // If a step names nobody, it's taken by the visit's own tuner or manager.
@@ -30,6 +31,11 @@ type Step =
   | promise(Room, Hour, Hours)
   | withdraw(Pick, Person?)
   | wait(Hours)
+  | set_hours(Tuner, Hour, Length)
+  | add_spell(Tuner, Bool, Hour, Hours)
+  | remove_spell(Pick)
+  | ask_free_tuners(Pick)
+  | ask_free_times(Piano)
 
 type Steps = List<Step> where it.size <= 24
 
@@ -156,13 +162,55 @@ fn World.take_step(edit self, step: Step) {
       move_clock(1h * hours)
       @rota.now += hours
     }
+    :set_hours(tuner, from, length) => {
+      @rota.hours[tuner] = (from, from + length)
+      @check_released(helpers.set_hours(@people[Int(tuner)].id, shifts(from, from + length)), tuner)
+    }
+    :add_spell(tuner, is_leave, from, hours) => {
+      (kind, until) = (if is_leave { "leave" } else { "overtime" }, from + hours)
+      reply = helpers.add_entry(@people[Int(tuner)].id, kind, at(from), at(until))
+      @rota.spells.push(Spell { id: reply.int_at("id"), tuner, is_leave, from, until })
+      @check_released(reply, tuner)
+    }
+    :remove_spell(pick) => {
+      spell = @rota.spells.remove(index_of(pick, @rota.spells.size) else return)
+      @check_released(helpers.remove_entry(spell.id), spell.tuner)
+    }
+    :ask_free_tuners(pick) => {
+      entry = @rota.entries[index_of(pick, @rota.entries.size) else return]
+      expect listed<ShownTuner>(dispatcher(), "/visits/{entry.id}/free-tuners")
+        == @rota.free_tuners(entry).map(tuner => ShownTuner { name: tuner.name })
+    }
+    :ask_free_times(piano) => {
+      path = "/pianos/{@pianos[Int(piano)]}/free-times?from=2027-03-02&to=2027-03-03"
+      free = @rota.free_times(piano)
+      expect listed<ShownTime>(@client(manager_of(piano.room.venue)), path)
+        == free.map(new => ShownTime { starts_at: moment_at(0) + 1m * new.first_minute() })
+      if 0 < free.size < @rota.bookable(piano).size { @outcomes.add("some times withheld") }
+    }
   }
+}
+
+// A shift for each hour. Day 0 is a Tuesday.
+fn shifts(from: Int, until: Int) -> List<Text> {
+  List.filled_by(until - from, i => {
+    (day, hour) = (if from + i < 24 { "tue" } else { "wed" }, (from + i) % 24)
+    "{day} {hour.zero_pad(2)}:00 {(hour + 1).zero_pad(2)}:00"
+  })
+}
+
+fn World.check_released(edit self, reply: Reply, tuner: Person) {
+  ids = @rota.release(tuner)
+  expect helpers.released(reply) == ids
+  if not ids.is_empty() { @outcomes.add("released") }
 }
 
 // ## What the server shows
 
 data ShownContract is Json { ordinary_used: Int, concert_used: Int }
 data ShownWindow is Json { id: Int }
+data ShownTuner is Json { name: Text }
+data ShownTime is Json { starts_at: Moment }
 data ShownPiano is Json { name: Text, is_booked: Bool }
 
 data ShownVisit is Json {
@@ -288,6 +336,49 @@ test "a busy night meets every refusal, so the comparison isn't an idle one" {
       "already_completed", "in_the_past", "no_contract", "not_attended",
       "not_quiet", "not_started", "room_taken", "tuner_busy", "window_needed",
     ]
+  })
+}
+
+// Visits are booked further ahead than on a busy night, so that there's time to release them.
+fn random_rota_step(edit rng: Rng, now: Hour) -> Step {
+  (pick, hour, tuner) = (rng.below(6), 20 + rng.below(8), one_of(edit rng, [Person.tom, :una]))
+  match rng.below(20) {
+    0..=2 => :book(one_of(edit rng, Piano.all), max(hour, now))
+    3..=8 => :assign(pick, tuner)
+    9 => :set_hours(tuner, 20 + rng.below(3), rng.below(9))
+    10 | 11 => :add_spell(tuner, rng.below(3) == 0, hour, 1 + rng.below(4))
+    12 | 13 => :remove_spell(pick)
+    14 | 15 => :ask_free_tuners(pick)
+    16..=18 => :ask_free_times(one_of(edit rng, Piano.all))
+    else => random_step(edit rng, now)
+  }
+}
+
+fn changing_rota(seed: Int) -> List<Step> {
+  var rng = random.new(u64(seed)), steps = List<Step>()
+
+  // By chance alone, visits at the two venues are seldom just too close for one tuner.
+  steps += [:book(:spinet, 21), :book(:school_upright, 23), :book(:upright, 25)]
+  for now in 20..=23 {
+    for _ in 0..35 { steps.push(random_rota_step(edit rng, now)) }
+    steps.push(:wait(1))
+  }
+
+  steps
+}
+
+test "the server agrees with the model while the rota keeps changing" (seed: Seed) {
+  set_time_limit(5m)
+  with_server(() => { _ = play(changing_rota(seed)) })
+}
+
+test "a changing rota meets each of its outcomes" {
+  set_time_limit(5m)
+  with_server(() => {
+    world = play(changing_rota(0))
+    for outcome in ["off_duty", "tuner_busy", "no_travel_time", "released", "some times withheld"] {
+      expect world.outcomes.has(outcome)
+    }
   })
 }
 

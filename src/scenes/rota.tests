@@ -40,6 +40,7 @@ pub data Entry {
   id: Int,
   piano: Piano,
   hour: Int,
+  is_half_past: Bool = false,
   stage: Stage = :requested,
   tuner: Person? = none,
   pitch: Int? = none,
@@ -47,8 +48,18 @@ pub data Entry {
 
 pub data Window { id: Int, room: Room, from: Int, until: Int }
 
-// The time is a moment after the hour `now`.
-pub data Rota { entries: List<Entry> = [], windows: List<Window> = [], now: Int }
+// Leave or overtime.
+pub data Spell { id: Int, tuner: Person, is_leave: Bool, from: Int, until: Int }
+
+// The time is a moment after the hour `now`. `hours` has the start and end of each tuner's week, if
+// it has been set.
+pub data Rota {
+  entries: List<Entry> = [],
+  windows: List<Window> = [],
+  hours: Map<Person, (Int, Int)> = Map(),
+  spells: List<Spell> = [],
+  now: Int,
+}
 
 pub fn contract_at(venue: Venue, hour: Int) -> Contract? {
   Contract.all.first_where(
@@ -60,16 +71,18 @@ pub fn Entry.venue(self) -> Venue { @piano.room.venue }
 
 pub fn Entry.contract(self) -> Contract? { contract_at(@venue(), @hour) }
 
-fn Entry.last_minute(self) -> Int { @hour * 60 + @piano.minutes }
+pub fn Entry.first_minute(self) -> Int { @hour * 60 + if @is_half_past { 30 } else { 0 } }
+
+fn Entry.last_minute(self) -> Int { @first_minute() + @piano.minutes }
 
 fn Entry.overlaps(self, other: Entry) -> Bool {
   other.stage != :canceled
     and other.id != @id
-    and max(@hour, other.hour) * 60 < min(@last_minute(), other.last_minute())
+    and max(@first_minute(), other.first_minute()) < min(@last_minute(), other.last_minute())
 }
 
 fn Entry.clashes_with(self, other: Entry) -> Bool {
-  gap = max(@hour, other.hour) * 60 - min(@last_minute(), other.last_minute())
+  gap = max(@first_minute(), other.first_minute()) - min(@last_minute(), other.last_minute())
   @overlaps(other)
     or (other.stage != :canceled and other.venue() != @venue() and gap < travel_minutes)
 }
@@ -93,6 +106,37 @@ pub fn Rota.left(self, contract: Contract, is_concert: Bool) -> Int {
     - @draws(contract).count(entry => entry.piano.is_concert == is_concert)
 }
 
+// ## Working time
+
+fn Rota.works(self, tuner: Person, hour: Int) -> Bool {
+  spells = @spells.filter(spell => spell.tuner == tuner and spell.from <= hour < spell.until)
+  if spells.any(spell => spell.is_leave) { return false }
+  (from, until) = @hours.get(tuner) else return true
+  from <= hour < until or not spells.is_empty()
+}
+
+fn Rota.is_on_duty(self, tuner: Person, entry: Entry) -> Bool {
+  for minute in entry.first_minute()..entry.last_minute() {
+    if not @works(tuner, minute / 60) { return false }
+  }
+
+  true
+}
+
+// Returns their ids, by start.
+pub fn Rota.release(edit self, tuner: Person) -> List<Int> {
+  ids = @entries
+    .filter(entry => entry.tuner == some(tuner) and entry.stage == :assigned)
+    .filter(entry => entry.hour > @now and not @is_on_duty(tuner, entry))
+    .sorted_by(entry => entry.hour)
+    .map(entry => entry.id)
+  for edit entry in @entries {
+    if ids.has(entry.id) { entry = Entry { ..entry, stage: :requested, tuner: none } }
+  }
+
+  ids
+}
+
 // ## Refusals
 // Each function lists every reason that applies, as a 409's code or else as a status.
 
@@ -103,7 +147,7 @@ fn those_that_apply(reasons: [(Str, Bool)]) -> List<Text> {
 pub fn Rota.why_not_book(self, new: Entry) -> List<Text> {
   contract = new.contract()
   those_that_apply([
-    ("in_the_past", new.hour <= @now),
+    ("in_the_past", new.first_minute() <= @now * 60),
     ("no_contract", contract is none),
     ("allowance_spent", contract is some(year) and @left(year, new.piano.is_concert) <= 0),
     ("not_quiet", not new.has_its_quiet(@windows)),
@@ -119,6 +163,7 @@ pub fn Rota.why_not_assign(self, entry: Entry, tuner: Person) -> List<Text> {
   theirs = @entries.filter(other => other.tuner == some(tuner))
   var reasons = those_that_apply([
     ("already_{entry.stage}", entry.stage is :attended | :completed | :canceled),
+    ("off_duty", not @is_on_duty(tuner, entry)),
     ("tuner_busy", theirs.any(other => entry.overlaps(other))),
     ("no_travel_time", theirs.any(other => entry.clashes_with(other))),
   ])
@@ -159,6 +204,24 @@ pub fn Rota.why_not_withdraw(self, window: Window, by: Person) -> List<Text> {
   others = @windows.filter(other => other.id != window.id)
   pending = @entries.filter(entry => entry.stage is not :completed | :canceled)
   those_that_apply([("window_needed", pending.any(entry => not entry.has_its_quiet(others)))])
+}
+
+// ## Who and what is free
+
+pub fn Rota.free_tuners(self, entry: Entry) -> List<Person> {
+  Person.all.filter(person => person.is_tuner and @why_not_assign(entry, person).is_empty())
+}
+
+// The visits that could be booked on days 0 and 1.
+pub fn Rota.bookable(self, piano: Piano) -> List<Entry> {
+  List.filled_by(96, i => Entry { id: 0, piano, hour: i / 2, is_half_past: i % 2 == 1 })
+    .filter(new => @why_not_book(new).is_empty())
+}
+
+pub fn Rota.free_times(self, piano: Piano) -> List<Entry> {
+  @bookable(piano).filter(new => {
+    @free_tuners(new).size > @entries.count(other => other.stage == :requested and new.clashes_with(other))
+  })
 }
 
 // ## The report
