@@ -86,6 +86,19 @@ fn offer(
   staff: Staff,
   now: Moment,
 ) -> Period? {
+  // It's offered just if it could be booked, as that same period, and a tuner can be spared.
+  claim match (some(booking.decide(request, diary, now)) catch _ { none }) {
+    some(allowed) => {
+      result
+        == if staff.can_spare_a_tuner(Appointment { venue_id, period: allowed.period }) {
+          some(allowed.period)
+        } else {
+          none
+        }
+    }
+    none => result is none
+  }
+
   booked = booking.decide(request, diary, now) catch _ { return none }
   if staff.can_spare_a_tuner(Appointment { venue_id, period: booked.period }) {
     booked.period

@@ -28,6 +28,10 @@ claim never uses access.own_visits except [visits.add_visit]
 claim never uses visits.add_visit except [visits.request_visit]
 claim never uses access.changeable_visits except [visits.change_visit]
 
+// Only these change a tuner's working time, and each of them then releases visits.
+claim never uses access.all_hours except [tuners.set_hours]
+claim never uses access.all_entries except [tuners.add_entry, tuners.remove_entry]
+
 fn add_routes(edit router: http.Router<access.Login>) {
   venues.add_routes(edit router)
   accounts.add_routes(edit router)

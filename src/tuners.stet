@@ -39,6 +39,10 @@ data NewHours is Json { hours: List<Shift> }
 data ChangedHours is Json { hours: List<Shift>, released: List<Int> }
 
 fn set_hours(dispatcher: Dispatcher, edit tx: Tx, id: Int, new: NewHours) -> ChangedHours {
+  claim if succeeds {
+    any visits.release_off_duty(_, _, tuner) returned ids { tuner == id and ids == result.released }
+  }
+
   roster.lock_tuner(dispatcher, edit tx, id)
   tx.execute("""
     insert into {access.all_hours(dispatcher)} (tuner_id, shifts) values ({id}, {json.AsText(new.hours)})
@@ -71,6 +75,12 @@ data NewEntry is Json { tuner_id: Int, kind: EntryKind, starts_at: Time, ends_at
 data AddedEntry is Json { entry: Flat<RotaEntry>, released: List<Int> }
 
 fn add_entry(dispatcher: Dispatcher, edit tx: Tx, new: NewEntry) -> Created<AddedEntry> {
+  claim if succeeds {
+    any visits.release_off_duty(_, _, tuner) returned ids {
+      tuner == new.tuner_id and ids == result.value.released
+    }
+  }
+
   if new.ends_at <= new.starts_at {
     fail error.bad_request("An entry has to end after it starts.")
   }
@@ -87,6 +97,10 @@ fn add_entry(dispatcher: Dispatcher, edit tx: Tx, new: NewEntry) -> Created<Adde
 data RemovedEntry is Json { released: List<Int> }
 
 fn remove_entry(dispatcher: Dispatcher, edit tx: Tx, id: Int) -> RemovedEntry {
+  claim if succeeds {
+    any visits.release_off_duty(_, _, _) returned ids { ids == result.released }
+  }
+
   entries = access.all_entries(dispatcher)
   entry = error.found(tx.find<RotaEntry>(entries, id))
   roster.lock_tuner(dispatcher, edit tx, entry.tuner_id)

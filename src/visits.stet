@@ -141,6 +141,27 @@ fn assign_tuner(dispatcher: Dispatcher, edit tx: Tx, id: Int, chosen: Assignment
     result.status == :assigned and result.tuner_id == some(chosen.tuner_id)
   }
 
+  // It's saved only once that tuner has been locked, read for that visit, and found free for it.
+  claim before change_visit(_, _, changed, action) {
+    changed == id
+      and action == :assign(chosen.tuner_id)
+      and (any roster.lock_tuner(_, _, locked) returned _ { locked == chosen.tuner_id })
+      and any Tx.find<Visit, sql.Rows<Visits>, Int>(_, _, sought) returned found {
+        sought == id
+          and found is some(stored)
+          and (not stored.is_waiting()
+            or any read_candidates(_, _, subject, named) returned candidates {
+              subject == stored
+                and named.size == 1
+                and named[0] == chosen.tuner_id
+                and any roster.travel() returned travel {
+                  candidates.size == 1
+                    and candidates[0].refusal(stored.appointment(), travel) is none
+                }
+            })
+      }
+  }
+
   roster.lock_tuner(dispatcher, edit tx, chosen.tuner_id)
   wanted = error.found(tx.find<Visit>(access.all_visits(dispatcher), id))
 

@@ -77,10 +77,7 @@ fn set_up_venue(name: Str) -> Customer {
 
 test "each route keeps venues apart" {
   set_time_limit(5m)
-
-  // Free times may depend on other venues' visits, and two venues can be offered the same page.
-  allowed: List<access_test.Exception> = [:shared_reply("GET /pianos/:id/free-times")]
-  access_test.run(with_server, set_up_venue, allowed, read_rows: test_db.rows)
+  access_test.run(with_server, set_up_venue, read_rows: test_db.rows)
 }
 
 // Each search takes several seconds.

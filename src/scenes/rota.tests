@@ -71,7 +71,9 @@ pub fn Entry.venue(self) -> Venue { @piano.room.venue }
 
 pub fn Entry.contract(self) -> Contract? { contract_at(@venue(), @hour) }
 
-pub fn Entry.first_minute(self) -> Int { @hour * 60 + if @is_half_past { 30 } else { 0 } }
+pub fn Entry.first_minute(self) -> Int {
+  @hour * 60 + if @is_half_past { 30 } else { 0 }
+}
 
 fn Entry.last_minute(self) -> Int { @first_minute() + @piano.minutes }
 
@@ -214,13 +216,15 @@ pub fn Rota.free_tuners(self, entry: Entry) -> List<Person> {
 
 // The visits that could be booked on days 0 and 1.
 pub fn Rota.bookable(self, piano: Piano) -> List<Entry> {
-  List.filled_by(96, i => Entry { id: 0, piano, hour: i / 2, is_half_past: i % 2 == 1 })
+  List
+    .filled_by(96, i => Entry { id: 0, piano, hour: i / 2, is_half_past: i % 2 == 1 })
     .filter(new => @why_not_book(new).is_empty())
 }
 
 pub fn Rota.free_times(self, piano: Piano) -> List<Entry> {
   @bookable(piano).filter(new => {
-    @free_tuners(new).size > @entries.count(other => other.stage == :requested and new.clashes_with(other))
+    @free_tuners(new).size
+      > @entries.count(other => other.stage == :requested and new.clashes_with(other))
   })
 }
 
