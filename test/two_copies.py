@@ -19,7 +19,7 @@ opener = urllib.request.build_opener(urllib.request.ProxyHandler({}))
 def call(token, method, path, body=None, copy=0):
     request = urllib.request.Request(
         f"http://127.0.0.1:{PORTS[copy % 2]}{path}",
-        data=None if body is None else json.dumps(body).encode(),
+        data=None if body is None else json.dumps(body, separators=(",", ":")).encode(),
         method=method,
         headers={"authorization": f"Bearer {token}", "content-type": "application/json"},
     )
@@ -94,6 +94,69 @@ def race_for_a_room_and_a_tuner():
     assert outcomes == {(200, None): 1, (409, "tuner_busy"): 15}, outcomes
 
 
+def assign(visit, tuner_id, copy=0):
+    return call(DISPATCHER, "PUT", f"/visits/{visit}/tuner", {"tuner_id": tuner_id}, copy)
+
+
+def race_for_travel_time():
+    tuner_id = add_user(name="Una", role="tuner")[0]
+    visits = []
+    for i in range(3):
+        venue, manager = open_venue(tunings=1)
+        visits.append(book(manager, add_piano(venue), TOMORROW + timedelta(hours=2 * i))[1]["id"])
+    outcomes = race(3, lambda i: assign(visits[i], tuner_id, i))
+    assert outcomes == {(200, None): 1, (409, "no_travel_time"): 2}, outcomes
+
+
+def race_assignments_against_leave():
+    venue, manager = open_venue(tunings=100)
+    piano, tuner_id = add_piano(venue), add_user(name="Tom", role="tuner")[0]
+    for days in range(10):
+        start = TOMORROW + timedelta(days=days)
+        visits = [book(manager, piano, start + timedelta(hours=2 * i))[1]["id"] for i in range(8)]
+        end = start + timedelta(days=1)
+        leave = {"tuner_id": tuner_id, "kind": "leave", "starts_at": start.isoformat(), "ends_at": end.isoformat()}
+        with ThreadPoolExecutor(9) as pool:
+            sent = [pool.submit(assign, visit, tuner_id, i) for i, visit in enumerate(visits)]
+            released = add("/rota-entries", **leave)["released"]
+        replies = [future.result() for future in sent]
+        assert all(status == 200 or reply["code"] == "off_duty" for status, reply in replies), replies
+        assert released == [reply["id"] for status, reply in replies if status == 200]
+        assert call(DISPATCHER, "GET", f"/visits?tuner_id={tuner_id}")[1]["items"] == []
+
+
+def plan_a_month_with_the_most_shifts():
+    # These 1,400 shifts nearly fill a body. They last seven minutes each, and run from 00:00 to 23:20.
+    def clock(minutes):
+        return f"{minutes // 60:02}:{minutes % 60:02}"
+
+    days = ["mon", "tue", "wed", "thu", "fri", "sat", "sun"]
+    hours = [{"day": day, "from": clock(at), "to": clock(at + 7)} for at in range(0, 1400, 7) for day in days]
+    for _ in range(20):
+        add("/accounts", name="Vic", role="tuner")
+    tuners = [each["id"] for each in call(DISPATCHER, "GET", "/accounts")[1]["items"] if each["role"] == "tuner"]
+    for tuner_id in tuners:
+        assert call(DISPATCHER, "PUT", f"/tuners/{tuner_id}/hours", {"hours": hours})[0] == 200
+    assert call(DISPATCHER, "GET", f"/tuners/{tuners[-1]}/hours")[1] == {"hours": hours}
+
+    venue, manager = open_venue(tunings=1000)
+    piano, first = add_piano(venue), (TOMORROW + timedelta(days=60)).date()
+    path = f"/pianos/{piano}/free-times?from={first}&to={first + timedelta(days=30)}"
+    offers, page = [], {"next": ""}
+    while "next" in page:
+        page = call(manager, "GET", f"{path}&after={page['next']}")[1]
+        offers += page["items"]
+    assert len(offers) == 31 * 44, len(offers)
+
+    visits = []
+    for offer in offers[::4]:
+        visits.append(add("/visits", manager, piano_id=piano, starts_at=offer["starts_at"])["id"])
+        assert assign(visits[-1], tuners[-1])[0] == 200
+    free = call(DISPATCHER, "GET", f"/visits/{visits[0]}/free-tuners")[1]["items"]
+    assert [tuner["id"] for tuner in free] == tuners
+    assert call(DISPATCHER, "PUT", f"/tuners/{tuners[-1]}/hours", {"hours": []})[1]["released"] == visits
+
+
 def tune_a_piano_with_the_largest_inputs():
     venue, manager = open_venue(tunings=2**56)
     name = "\N{MUSICAL KEYBOARD}" * 200
@@ -119,7 +182,7 @@ def tune_a_piano_with_the_largest_inputs():
 servers = [
     subprocess.Popen(
         [os.environ["PROGRAM"]],
-        env={**os.environ, "PORT": str(port), "DISPATCHER_TOKEN": DISPATCHER},
+        env={**os.environ, "PORT": str(port), "DISPATCHER_TOKEN": DISPATCHER, "TRAVEL_MINUTES": "240"},
     )
     for port in PORTS
 ]
@@ -128,6 +191,9 @@ try:
     wait_until_serving(1)
     race_for_the_allowance()
     race_for_a_room_and_a_tuner()
+    race_for_travel_time()
+    race_assignments_against_leave()
+    plan_a_month_with_the_most_shifts()
     tune_a_piano_with_the_largest_inputs()
 finally:
     for server in servers:
