@@ -2,6 +2,7 @@
 import error
 import json { Json }
 import sql { Row }
+import tasks
 import time { Date }
 import server/db { Page, Tx }
 import server/http
@@ -76,7 +77,11 @@ fn find_offers(
   span = Period { starts_at: first.starts_at, ends_at: last.period().ends_at }
   diary = read_diary(person, edit tx, piano, span)
   staff = roster.read_staff(edit tx, rota, span)
-  requests.filter_map(request => offer(request, piano.venue_id, diary, staff, now))
+  requests.filter_map(request => {
+    // A large firm's month can take longer than a request may compute without a break.
+    if not tasks.yield_now() { fail error.stopped("The request was stopped.") }
+    offer(request, piano.venue_id, diary, staff, now)
+  })
 }
 
 fn offer(

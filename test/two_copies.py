@@ -37,6 +37,15 @@ def add(path, token=DISPATCHER, **body):
     return reply
 
 
+def every_page(path, token=DISPATCHER):
+    items, page = [], {"next": ""}
+    while "next" in page:
+        status, page = call(token, "GET", f"{path}after={page['next']}")
+        assert status == 200, (path, status, page)
+        items += page["items"]
+    return items
+
+
 def add_user(**account):
     account_id = add("/accounts", **account)["id"]
     return account_id, add(f"/accounts/{account_id}/token")["token"]
@@ -132,20 +141,16 @@ def plan_a_month_with_the_most_shifts():
 
     days = ["mon", "tue", "wed", "thu", "fri", "sat", "sun"]
     hours = [{"day": day, "from": clock(at), "to": clock(at + 7)} for at in range(0, 1400, 7) for day in days]
-    for _ in range(20):
+    for _ in range(90):
         add("/accounts", name="Vic", role="tuner")
-    tuners = [each["id"] for each in call(DISPATCHER, "GET", "/accounts")[1]["items"] if each["role"] == "tuner"]
+    tuners = [account["id"] for account in every_page("/accounts?") if account["role"] == "tuner"]
     for tuner_id in tuners:
         assert call(DISPATCHER, "PUT", f"/tuners/{tuner_id}/hours", {"hours": hours})[0] == 200
     assert call(DISPATCHER, "GET", f"/tuners/{tuners[-1]}/hours")[1] == {"hours": hours}
 
     venue, manager = open_venue(tunings=1000)
     piano, first = add_piano(venue), (TOMORROW + timedelta(days=60)).date()
-    path = f"/pianos/{piano}/free-times?from={first}&to={first + timedelta(days=30)}"
-    offers, page = [], {"next": ""}
-    while "next" in page:
-        page = call(manager, "GET", f"{path}&after={page['next']}")[1]
-        offers += page["items"]
+    offers = every_page(f"/pianos/{piano}/free-times?from={first}&to={first + timedelta(days=30)}&", manager)
     assert len(offers) == 31 * 44, len(offers)
 
     visits = []
