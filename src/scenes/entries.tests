@@ -147,3 +147,21 @@ test "an assignment that races new leave, or the end of overtime, is refused or 
     expect oak.manager.get("/visits/{id}").text_at("status") == "requested"
   })
 }
+
+test "whatever fails in that race, no visit is left assigned during leave" {
+  set_time_limit(5m)
+  with_london_server(() => {
+    (oak, tom) = (open_hall(), add_office_tuner("tom").id)
+    id = oak.visit_at("13:00")
+    _ = simulate(only: [:lost_request, :lost_reply, :crash], () => {
+      race(
+        -3,
+        () => assign(id, tom),
+        () => add_entry(tom, "leave", march(1, "00:00"), march(2, "00:00")),
+      )
+    })
+
+    is_on_leave = dispatcher().get("/rota-entries").int_at("items.size") > 0
+    expect not is_on_leave or oak.manager.get("/visits/{id}").text_at("status") == "requested"
+  })
+}
