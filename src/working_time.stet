@@ -59,15 +59,11 @@ pub fn WorkingTime.covers(self, visit: Period) -> Bool {
 
   for leave in @off {
     shared = max(leave.starts_at, visit.starts_at)
-    if shared < min(leave.ends_at, visit.ends_at) {
-      prove not @includes(shared)
-      return false
-    }
+    if shared < min(leave.ends_at, visit.ends_at) { return false }
   }
 
   var reached = visit.starts_at
   for i, period in @on {
-    invariant reached >= visit.starts_at
     invariant every done in @on[..i] { done.ends_at <= reached }
     invariant every at: Moment {
       if visit.starts_at <= at < reached { is_in(@on, at) }
@@ -77,6 +73,7 @@ pub fn WorkingTime.covers(self, visit: Period) -> Bool {
     reached = max(reached, period.ends_at)
   }
 
+  // The periods are sorted, so no later one can fill the gap that begins here.
   prove not @includes(reached)
   reached >= visit.ends_at
 }
