@@ -1,9 +1,10 @@
 # Notes
 
 ## Open questions
-- **Should a tuner whose token is revoked count toward free times?** Here they do, since they can
-  still be assigned. So when a tuner leaves, the dispatcher has to set their hours to an empty list,
-  which also releases their visits. Revoking could do that instead, but a lost phone would too.
+- **May a visit move into a contract year that has no tuning left for it?** Here it may not. The
+  ticket says that a venue that has booked its last tuning can still move that visit, but rules 1 and
+  2 outrank that. So a move to a date under another contract gives the old one its tuning back and
+  draws on the new one, or gets `allowance_spent`. A date with no contract gets `no_contract`.
 
 ## What must always hold
 1. A venue never gets more tunings for a class of piano than its contract allows.
@@ -22,9 +23,14 @@ These hold while the settings stay the same, even when requests race:
 9. No assignment leaves a tuner less than the travel time between two venues.
 10. Every time that's offered can be booked, if it's still ahead and nothing has changed.
 
+These hold even when requests race:
+
+11. A refused move changes nothing: the visit keeps its time and its tuner.
+12. A visit that has been attended or canceled never moves.
+
 ## Other rules
 - A visit's date is the local date on which it starts, even if it ends after midnight. It's fixed
-  when the visit is booked, so changing TIME_ZONE doesn't move it to another contract.
+  when the visit is booked or moved, so changing TIME_ZONE doesn't move it to another contract.
 - A visit can't be booked in the past.
 - A new visit or quiet window has a random id of 15 digits, so that a manager can't count other
   venues' from their own. Those that start at the same time are listed in order of id.
@@ -36,7 +42,12 @@ These hold while the settings stay the same, even when requests race:
 - There's no deadline for assigning a visit, checking in or recording readings. Until the check-in
   its venue can cancel it and get the tuning back, however late that is.
 - A visit that nobody attends keeps its tuning until someone cancels it.
-- A visit can't be moved. Cancel it, and book another.
+- A `requested` or `assigned` visit can be moved by its venue's manager or the dispatcher, even once
+  its time has passed. The new time has to be one that could be booked if the visit weren't there.
+- Naming the time that such a visit already has changes nothing, even if that time has passed, or
+  TIME_ZONE or its tuner's working time has changed since.
+- A visit that the dispatcher moves keeps its tuner if they could be assigned it at the new time.
+  Otherwise, and whenever a manager moves it, it goes back to `requested` with no tuner.
 - A venue's contracts can't overlap. One that starts on February 29 ends on February 28.
 - Unused tunings don't carry over to the next contract.
 - A quiet window doesn't restrict when an ordinary piano is tuned.
@@ -49,13 +60,14 @@ These hold while the settings stay the same, even when requests race:
 - The report lists a venue if its allowance could cover at least one of its untuned pianos, and
   `covers_all` says whether it's enough for all of them.
 - Apart from a tuner's hours, nothing that the dispatcher enters can be edited. A piano or a contract
-  can be deleted until a visit has been booked for it, and even a canceled visit counts.
+  can be deleted while it has no visit. A canceled visit counts, but not one that has moved to
+  another contract.
 - A pitch is 20 to 20,000 Hz, with at most two decimal places. A correction replaces both readings.
 - A name has 1 to 200 characters, none of them NUL, and needn't be unique.
 - Any dispatcher can issue anyone's token, which ends that person's own. A token that a dispatcher
   issued outlasts theirs, even if it's for another dispatcher's account.
 - Revoking a tuner's token leaves their visits assigned to them, for the dispatcher to hand on. They
-  can still be assigned more.
+  can still be assigned more, and count toward free times until their hours are emptied.
 - Weekly hours are written as HH:MM, and read back as they were sent. Once they're set, the way back
   to every hour is 00:00 to 24:00 on each day.
 - A moment is in a tuner's weekly hours if the clock then shows a time in them. So when the clocks go
