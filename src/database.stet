@@ -251,5 +251,26 @@ pub Migrations is db.Schema {
         create index entry_by_time on rota_entry (starts_at, id)
         """,
     ),
+    // A visit can now be moved until it's attended or canceled. Its day and contract only change
+    // with its start, and `contract_in_force` and `within_allowance` hold them to the new date.
+    db_rules.on_update(
+      "visit_keeps_its_piano",
+      "visit",
+      """
+        (new.venue_id, new.room_id, new.piano_id, new.class)
+          = (old.venue_id, old.room_id, old.piano_id, old.class)
+        """,
+    ),
+    db_rules.on_update(
+      "only_a_waiting_visit_moves",
+      "visit",
+      """
+        (new.contract_id, new.day, new.starts_at, new.ends_at)
+          = (old.contract_id, old.day, old.starts_at, old.ends_at)
+        or (new.starts_at <> old.starts_at
+          and old.status in ('requested', 'assigned') and new.status in ('requested', 'assigned'))
+        """,
+    ),
+    db_rules.drop("booking_is_final"),
   ]
 }

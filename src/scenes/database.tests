@@ -69,31 +69,63 @@ test "the database refuses a write that breaks a rule" {
   })
 }
 
-test "the database lets nothing but canceling give a tuning back" {
+test "the database has a visit draw one tuning, under the contract for its date, until it's canceled" {
   with_server(() => {
     hall = open_hall()
     spare = add_piano(hall.foyer, "Spare", :ordinary)
     next_year = add_contract(hall.venue, "2028-01-01", 3, 3).int_at("id")
+    spent_year = add_contract(hall.venue, "2029-01-01", 0, 3).int_at("id")
     _ = book(hall.manager, hall.upright, march(2, "09:00"))
 
     expect_broken("visit_is_kept", "delete from visit")
-    expect_broken("booking_is_final", "update visit set piano_id = {spare}")
+    expect_broken("visit_keeps_its_piano", "update visit set piano_id = {spare}")
     expect_broken(
-      "booking_is_final",
+      "visit_keeps_its_piano",
       """
         update visit set piano_id = {hall.grand}, room_id = {hall.stage}, class = 'concert',
           ends_at = starts_at + interval '2 hours'
         """,
     )
+    expect_broken("contract_in_force", move_to("2028-03-02", hall.contract))
+    expect_broken("contract_in_force", move_to("2027-03-03", next_year))
+    expect_broken("within_allowance", move_to("2029-03-02", spent_year))
     expect_broken(
-      "booking_is_final",
-      """
-        update visit set contract_id = {next_year}, day = '2028-03-02',
-          starts_at = '2028-03-02T09:00:00Z', ends_at = '2028-03-02T10:30:00Z'
-        """,
+      "only_a_waiting_visit_moves",
+      "update visit set day = '2027-03-01', utc_offset = '-10 hours'",
     )
     expect hall.used() == (1, 0)
+    expect failure_of(move_to("2028-03-02", next_year)) is none and hall.used() == (0, 0)
+    expect failure_of(move_to("2027-03-02", hall.contract)) is none and hall.used() == (1, 0)
     expect failure_of("update visit set status = 'canceled'") is none and hall.used() == (0, 0)
+  })
+}
+
+// Moves the only visit to 09:00 on that day, and gives it a status if one is named.
+fn move_to(day: Str, contract: Int, status: Text? = none) -> sql.Statement {
+  starts_at = "{day}T09:00:00Z"
+  """
+    update visit set contract_id = {contract}, day = {day}::text::date,
+      starts_at = {starts_at}::text::timestamptz, ends_at = {starts_at}::text::timestamptz + {90m},
+      status = coalesce({status}, status)
+    """
+}
+
+test "the database moves no visit that has been attended or canceled" {
+  ending = each("attended", "completed", "canceled")
+  with_server(() => {
+    (hall, tom) = (open_hall(), add_tuner("tom"))
+    id = book(hall.manager, hall.upright, march(3, "09:00")).int_at("id")
+    _ = assign(id, tom.id)
+    expect failure_of(move_to("2027-03-02", hall.contract)) is none
+    for status in ["attended", "canceled"] {
+      expect_broken("only_a_waiting_visit_moves", move_to("2027-03-04", hall.contract, status))
+    }
+
+    scenarios.move_clock(24h)
+    _ = if ending == "canceled" { cancel(hall.manager, id) } else { check_in(tom.client, id) }
+    if ending == "completed" { _ = helpers.record(tom.client, id) }
+    expect hall.manager.get("/visits/{id}").text_at("status") == ending
+    expect_broken("only_a_waiting_visit_moves", move_to("2027-03-04", hall.contract))
   })
 }
 
