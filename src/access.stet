@@ -255,10 +255,7 @@ pub type Visits {}
 
 Visits is tables.Shared {
   name = "visit"
-  fixed = [
-    "venue_id", "room_id", "piano_id", "class", "contract_id", "day", "starts_at", "ends_at",
-    "utc_offset",
-  ]
+  fixed = ["venue_id", "room_id", "piano_id", "class"]
 }
 
 pub fn all_visits(_: Dispatcher) -> sql.Rows<Visits> { Visits.rows().read_only() }

@@ -7,7 +7,7 @@ import server/db { Page, Tx }
 import server/http { Created }
 import server/row_ids { Id }
 import server/verbs { Verbs }
-import ./access { Contracts, Dispatcher, Login, Person, Venues }
+import ./access { Contracts, Dispatcher, Login, Person, Venues, Visits }
 import ./inputs { AtVenue, Paging }
 import ./tuning { Class }
 import ./venues { Venue }
@@ -39,11 +39,16 @@ pub fn Contract.left(self, class: Class) -> Int {
 
 // The contracts that `person` may see, with the tunings that each has used.
 pub fn with_use(person: Person) -> sql.Rows<Contract> {
+  with_use_by(person, access.visible_visits(person))
+}
+
+// The same, counting only these visits.
+pub fn with_use_by(person: Person, visits: sql.Rows<Visits>) -> sql.Rows<Contract> {
   """
     select contract.*, used.* from {access.visible_contracts(person)}, lateral (
       select count(*) filter (where class = 'ordinary') as ordinary_used,
         count(*) filter (where class = 'concert') as concert_used
-      from {access.visible_visits(person)}
+      from {visits}
       where visit.contract_id = contract.id and visit.status <> 'canceled') used
     """
 }

@@ -6,6 +6,7 @@ import sql { Row }
 import time { Date }
 import server/row_ids { Id }
 import ./access { Contracts, Job, Pianos, Rooms, Venues }
+import ./booking { Booking }
 import ./periods { Period }
 import ./staffing { Appointment }
 import ./tuning { Class }
@@ -19,7 +20,7 @@ pub type Hertz = Decimal(2)
 // The range of hearing.
 pub type Pitch = Hertz where 20 <= it <= 20_000
 
-pub data Visit is Json, Row {
+pub data Visit is Row {
   id: Int,
   venue_id: Id<Venues>,
   room_id: Id<Rooms>,
@@ -33,7 +34,11 @@ pub data Visit is Json, Row {
   tuner_id: Int?,
   pitch_before: Pitch?,
   pitch_after: Pitch?,
+  utc_offset: Duration? = none,  // This decided its `day`. The first release didn't store one.
 }
+
+pub Visit is Json { skip utc_offset }
+pub Visit is row_ids.Searchable { skip utc_offset }
 
 pub fn Visit.period(self) -> Period { Period { starts_at: @starts_at, ends_at: @ends_at } }
 
@@ -46,7 +51,11 @@ pub fn Visit.is_waiting(self) -> Bool { @status is :requested | :assigned }
 
 pub data Readings is Json { pitch_before: Pitch, pitch_after: Pitch }
 
-pub type Action = assign(Int) | release | check_in | record(Readings) | cancel
+// A visit's new time, which is `booked` as if the visit weren't there.
+pub data Move { booked: Booking, utc_offset: Duration }
+
+// `stay` is a move to the time that it already has.
+pub type Action = assign(Int) | release | check_in | record(Readings) | cancel | stay | move(Move)
 
 pub table Refusal   | http_status: u16 | message: error.Sentence {
   not_allowed       | 403              | "You may not do that to this visit."
@@ -64,8 +73,8 @@ pub fn Visit.after(self, by: Job, action: Action, now: Moment) -> Visit fails Re
   spec is_waiting = @status is :requested | :assigned
   spec may_cancel = by == :dispatcher or by == :manager(@venue_id)
 
-  // It stays the visit that was booked, so it can't move to another time, class or contract.
-  claim if succeeds {
+  // It stays the visit that was booked, and only a move gives it another time or contract.
+  claim if succeeds and action is not :move(_) {
     result == Visit {
       ..self,
       status: result.status,
@@ -116,9 +125,15 @@ pub fn Visit.after(self, by: Job, action: Action, now: Moment) -> Visit fails Re
       == if now < @starts_at { Visit { ..self, status: :requested, tuner_id: none } } else { self }
   }
 
-  // Only the dispatcher chooses the tuner, and nobody takes over another's attendance.
+  // Only the dispatcher chooses the tuner, and nobody takes over another's attendance. A move can
+  // only take the tuner away.
   claim if succeeds and result.tuner_id != @tuner_id {
-    by == :dispatcher and action is :assign(_) | :release and not was_attended
+    not was_attended
+      and if action is :move(_) {
+        result.tuner_id is none
+      } else {
+        by == :dispatcher and action is :assign(_) | :release
+      }
   }
 
   claim if succeeds and @status == :attended { result.status is :attended | :completed | :canceled }
@@ -158,13 +173,24 @@ pub fn Visit.after(self, by: Job, action: Action, now: Moment) -> Visit fails Re
       pitch_after: given.pitch_after,
     }
     :cancel => Visit { ..self, status: :canceled }
+    :stay => self
+    :move(to) => Visit {
+      ..self,
+      contract_id: to.booked.contract_id,
+      day: to.booked.request.day,
+      starts_at: to.booked.period.starts_at,
+      ends_at: to.booked.period.ends_at,
+      utc_offset: to.utc_offset,
+      status: :requested,
+      tuner_id: none,
+    }
   }
 }
 
 fn Visit.allows(self, by: Job, action: Action) -> Bool {
   match by {
-    :dispatcher => action is :assign(_) | :release | :cancel
-    :manager(venue_id) => venue_id == @venue_id and action is :cancel
+    :dispatcher => action is :assign(_) | :release | :cancel | :stay | :move(_)
+    :manager(venue_id) => venue_id == @venue_id and action is :cancel | :stay | :move(_)
     :tuner(id) => @tuner_id == some(id) and action is :check_in | :record(_)
   }
 }

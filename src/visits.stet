@@ -16,13 +16,14 @@ import ./periods { Period }
 import ./pianos { Piano }
 import ./roster
 import ./staffing { Tuner }
-import ./visit { Action, Readings, Status, Visit }
+import ./visit { Action, Move, Readings, Status, Visit }
 
 pub fn add_routes(edit router: http.Router<Login>) {
   router.query("GET /visits", list_visits)
   router.query("GET /visits/:id", show_visit)
   router.query("GET /visits/:id/free-tuners", list_free_tuners)
   router.change("POST /visits", request_visit)
+  router.change("PUT /visits/:id/time", move_visit)
   router.change("PUT /visits/:id/tuner", assign_tuner)
   router.change("POST /visits/:id/check-in", check_in)
   router.change("PUT /visits/:id/readings", record_readings)
@@ -63,7 +64,9 @@ fn request_visit(manager: Manager, edit tx: Tx, new: NewVisit) -> Created<Visit>
   // It's what `decide` allowed, from the diary of that same piano.
   claim before add_visit(_, _, piano, booked) {
     (any booking.decide(_, _, _) returned decided { decided == booked })
-      and (every read_diary(_, _, subject, _) returned _ { subject == piano })
+      and (every read_diary(_, _, subject, _, moved) returned _ {
+        subject == piano and moved is none
+      })
   }
 
   // It's in the class of the piano that was asked for, at that time, and on that time's date.
@@ -81,30 +84,37 @@ fn request_visit(manager: Manager, edit tx: Tx, new: NewVisit) -> Created<Visit>
 
   // It's decided on the diary that was read for it, and by the clock.
   claim before booking.decide(request, diary, now) {
-    (any read_diary(_, _, _, asked) returned stored { asked == request and stored == diary })
+    (any read_diary(_, _, _, asked, _) returned stored { asked == request and stored == diary })
       and last Clock.now returned now
   }
 
   piano = error.found(tx.find<Piano>(access.visible_pianos(manager.person()), new.piano_id))
-  day = calendar.date_of(new.starts_at)
+  booked = decide_time(manager.person(), edit tx, piano, new.starts_at, moved: none)
+  Created(add_visit(manager, edit tx, piano, booked))
+}
+
+// A visit that's being `moved` isn't counted, so it takes up neither its room nor a tuning.
+fn decide_time(person: Person, edit tx: Tx, piano: Piano, starts_at: Time, moved: Int?) -> Booking {
+  day = calendar.date_of(starts_at)
 
   // West of Greenwich the year 1 begins in the year 0, which Postgres can't be asked about.
   if day.year < 1 { fail refused(:in_the_past) }
 
-  request = Request { piano_id: piano.id, class: piano.class, starts_at: new.starts_at, day }
-  diary = read_diary(manager.person(), edit tx, piano, request)
-  booked = booking.decide(request, diary, Clock.now()) catch reason { fail refused(reason) }
-  Created(add_visit(manager, edit tx, piano, booked))
+  request = Request { piano_id: piano.id, class: piano.class, starts_at, day }
+  diary = read_diary(person, edit tx, piano, request, moved)
+  booking.decide(request, diary, Clock.now()) catch reason { fail refused(reason) }
 }
 
 fn refused(reason: Refusal) -> error.Error { error.conflict(reason.message, code: "{reason}") }
 
 // Reads only what bears on the request's time, so that other bookings seldom conflict with it.
-fn read_diary(person: Person, edit tx: Tx, piano: Piano, request: Request) -> Diary {
+fn read_diary(person: Person, edit tx: Tx, piano: Piano, request: Request, moved: Int?) -> Diary {
   period = request.period()
+  var visits = access.visible_visits(person)
+  if moved is some(id) { visits = visits.where("id <> {id}") }
   Diary {
     contracts: tx.all<Contract>("""
-      select * from {contracts.with_use(person)} contract
+      select * from {contracts.with_use_by(person, visits)} contract
       where venue_id = {piano.venue_id} and {request.day} between starts_on and ends_on
       """),
     quiet: tx.all<Period>("""
@@ -113,7 +123,7 @@ fn read_diary(person: Person, edit tx: Tx, piano: Piano, request: Request) -> Di
       limit 1
       """),
     taken: tx.all<Period>("""
-      select starts_at, ends_at from {access.visible_visits(person)}
+      select starts_at, ends_at from {visits}
       where room_id = {piano.room_id} and status <> 'canceled'
         and ends_at > {period.starts_at} and starts_at < {period.ends_at}
       """),
@@ -132,6 +142,19 @@ fn add_visit(manager: Manager, edit tx: Tx, piano: Piano, booked: Booking) -> Vi
     on conflict do nothing returning *
     """)
     else fail refused(:room_taken)
+}
+
+data NewTime is Json { starts_at: Time }
+
+fn move_visit(person: Person, edit tx: Tx, id: Int, new: NewTime) -> Visit {
+  // This changes nothing, but refuses a caller or a visit before the new time is looked at.
+  current = change_visit(person, edit tx, id, :stay)
+  if new.starts_at == current.starts_at { return current }
+
+  piano = error.found(tx.find<Piano>(access.visible_pianos(person), current.piano_id))
+  booked = decide_time(person, edit tx, piano, new.starts_at, moved: id)
+  to = Move { booked, utc_offset: calendar.utc_offset_at(new.starts_at) }
+  change_visit(person, edit tx, id, :move(to))
 }
 
 data Assignment is Json { tuner_id: Int }

@@ -35,7 +35,8 @@ fn set_up_venue(name: Str) -> Customer {
   _ = record(tuner.client, visits[0])
   _ = cancel(hall.manager, book(hall.manager, hall.grand, march(3, "09:00")).int_at("id"))
   _ = assign(book(hall.manager, hall.grand, march(4, "09:00")).int_at("id"), colleague.id)
-  _ = book(hall.manager, hall.grand, march(5, "09:00"))
+  waiting = book(hall.manager, hall.grand, march(5, "13:00")).int_at("id")
+  _ = helpers.move(hall.manager, waiting, march(5, "09:00"))
   _ = helpers.promise(hall.manager, hall.foyer, march(5, "09:00"), march(5, "12:00"))
   _ = helpers.set_hours(tuner.id, Weekday.all.map(day => "{day} 00:00 24:00"))
   for kind in ["leave", "overtime"] {

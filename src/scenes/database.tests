@@ -289,6 +289,13 @@ test "a visit that the first release booked can still be worked on" {
   })
 }
 
+test "a visit that the first release booked can be moved" {
+  test_db.run(main.main, database.Migrations.steps[..14], inserts: [first_release], () => {
+    expect helpers.move(helpers.dispatcher(), 1, march(2, "04:00")).text_at("day") == "2027-03-01"
+    expect helpers.move(helpers.dispatcher(), 1, march(3, "04:00")).text_at("day") == "2027-03-03"
+  })
+}
+
 test "the database lets a visit step back only from assigned to requested, with no tuner" {
   with_server(() => {
     (hall, tom) = (open_hall(), add_tuner("tom").id)

@@ -177,6 +177,12 @@ pub fn assign(visit: Int, tuner: Int) -> Reply {
   dispatcher().put("/visits/{visit}/tuner", json.object().put("tuner_id", tuner).finish())
 }
 
+pub fn move_terms(starts_at: Str) -> Text { json.object().put("starts_at", starts_at).finish() }
+
+pub fn move(client: TestClient, visit: Int, starts_at: Str) -> Reply {
+  client.put("/visits/{visit}/time", move_terms(starts_at))
+}
+
 pub fn cancel(client: TestClient, visit: Int) -> Reply { client.post("/visits/{visit}/cancel", "") }
 
 pub fn check_in(client: TestClient, visit: Int) -> Reply {
@@ -220,6 +226,14 @@ pub fn released(reply: Reply) -> List<Int> { json.decode<List<Int>>(reply.json_a
 
 pub fn office_hours() -> List<Text> {
   ["mon", "tue", "wed", "thu", "fri"].flat_map(day => ["{day} 09:00 12:00", "{day} 13:00 17:00"])
+}
+
+// They work Monday to Friday, 09:00 to 17:00, with no break.
+pub fn add_weekday_tuner(name: Str) -> User {
+  tuner = add_tuner(name)
+  shifts = ["mon", "tue", "wed", "thu", "fri"].map(day => "{day} 09:00 17:00")
+  expect set_hours(tuner.id, shifts).status() == 200
+  tuner
 }
 
 pub fn add_office_tuner(name: Str) -> User {

@@ -35,6 +35,7 @@ test "at either end of the calendar, in any zone, a request works or says why no
     kill()
     start(["TIME_ZONE={zone}"])
     hall = open_hall()
+    visit = hall.visit_at("09:00", day: 3)
     for date in [
       "0000-12-31", "0001-01-01", "0001-01-02", "9998-12-31", "9999-01-01", "9999-12-31",
     ] {
@@ -47,6 +48,8 @@ test "at either end of the calendar, in any zone, a request works or says why no
           promise(hall.manager, hall.stage, from, until),
           book(hall.manager, hall.grand, from),
           book(hall.manager, hall.upright, until),
+          helpers.move(hall.manager, visit, from),
+          helpers.move(dispatcher(), visit, until),
           hall.manager.get("/visits?from={date}T00:00:00{offset}"),
         ] {
           expect reply.status() is 200 | 201 or says_why(reply)

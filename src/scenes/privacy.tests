@@ -41,7 +41,12 @@ fn free_times_of(hall: Hall) -> List<Text> {
 // The search can't make these requests with a visit's id that it was never sent.
 fn pry(outsiders: [TestClient], visit: Int) {
   for client in outsiders {
-    replies = [check_in(client, visit), record(client, visit), cancel(client, visit)]
+    replies = [
+      check_in(client, visit),
+      record(client, visit),
+      cancel(client, visit),
+      helpers.move(client, visit, march(5, "09:00")),
+    ]
     expect replies.all(reply => reply.status() == 404)
   }
 }

@@ -82,6 +82,7 @@ fn set_up_requests() -> List<(Int, Text, Text)> {
     (ann, "POST /quiet-windows", window_terms(hall.stage, from, until)),
     (ann, "DELETE /quiet-windows/{window}", empty),
     (ann, "POST /visits", visit_terms(hall.upright, from)),
+    (ann, "PUT /visits/{later}/time", helpers.move_terms(march(21, "09:00"))),
     (ann, "POST /visits/{later}/cancel", empty),
     (tom, "POST /visits/{due}/check-in", empty),
     (tom, "PUT /visits/{begun}/readings", `{"pitch_before":437,"pitch_after":440}`),

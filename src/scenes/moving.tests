@@ -1,0 +1,198 @@
+import keys
+import server/scenarios { TestClient, day, kill, move_clock, start }
+import server/test_db
+import ./helpers {
+  add_contract, add_weekday_tuner, assign, book, cancel, check_in, dispatcher, march, move,
+  open_hall, promise, record, refusal, stored, with_london_server,
+}
+
+with scenarios
+with Keys, keys.KeyChecks = helpers.fake_keys()
+
+// The code of a move that's refused, which mustn't change any row.
+fn refused_move(client: TestClient, visit: Int, starts_at: Str) -> Text {
+  before = stored()
+  code = refusal(move(client, visit, starts_at))
+  expect stored() == before
+  code
+}
+
+test "a venue that has booked its last tuning can move it, and it stays the same visit" {
+  with_london_server(() => {
+    oak = open_hall(ordinary: 1)
+    id = book(oak.manager, oak.upright, march(1, "10:00")).int_at("id")
+    moved = move(oak.manager, id, march(2, "14:00"))
+    expect moved.status() == 200 and moved.int_at("id") == id
+    expect moved.int_at("piano_id") == oak.upright and moved.text_at("day") == "2027-03-02"
+    expect moved.text_at("ends_at") == "2027-03-02T15:30:00.000Z"
+    expect oak.manager.get("/visits/{id}").body == moved.body and not moved.contains("utc_offset")
+    expect oak.manager.get("/visits").int_at("items.size") == 1 and oak.used() == (1, 0)
+  })
+}
+
+test "another visit in the room stops a move, but its own old time doesn't, and is then free" {
+  with_london_server(() => {
+    oak = open_hall()
+    id = book(oak.manager, oak.upright, march(1, "09:00")).int_at("id")
+    _ = book(oak.manager, oak.upright, march(1, "13:00"))
+    expect move(oak.manager, id, march(1, "09:30")).status() == 200
+    expect refused_move(oak.manager, id, march(1, "11:31")) == "room_taken"
+    for past in ["2027-01-31T09:00:00Z", "0001-01-01T00:00:00Z"] {
+      expect refused_move(oak.manager, id, past) == "in_the_past"
+    }
+
+    expect oak.manager.get("/visits/{id}").text_at("starts_at") == "2027-03-01T09:30:00.000Z"
+    expect move(oak.manager, id, march(1, "11:30")).status() == 200
+    expect book(oak.manager, oak.upright, march(1, "09:30")).status() == 201
+  })
+}
+
+test "a concert visit moves only into a quiet window, and then needs that one" {
+  with_london_server(() => {
+    (oak, tom) = (open_hall(), add_weekday_tuner("tom"))
+    morning = promise(oak.manager, oak.stage, march(1, "09:00"), march(1, "12:00")).int_at("id")
+    afternoon = promise(oak.manager, oak.stage, march(1, "14:00"), march(1, "16:00")).int_at("id")
+    id = book(oak.manager, oak.grand, march(1, "09:00")).int_at("id")
+    as_assigned = assign(id, tom.id).body
+    for client in [oak.manager, dispatcher()] {
+      expect refused_move(client, id, march(1, "10:01")) == "not_quiet"
+    }
+
+    expect tom.client.get("/visits/{id}").body == as_assigned
+    expect move(oak.manager, id, march(1, "14:00")).text_at("ends_at") == "2027-03-01T16:00:00.000Z"
+    expect oak.manager.delete("/quiet-windows/{morning}").status() == 204
+    expect refusal(oak.manager.delete("/quiet-windows/{afternoon}")) == "window_needed"
+  })
+}
+
+test "a manager's move takes the tuner away, unless it names the time that the visit has" {
+  days_later = each(0, 28, 29)  // It's still ahead, under way or over.
+  with_london_server(() => {
+    (oak, tom) = (open_hall(), add_weekday_tuner("tom"))
+    id = oak.visit_at("09:00")
+    as_assigned = assign(id, tom.id).body
+    move_clock(day * days_later)
+    before = stored()
+    for same in [march(1, "09:00"), "2027-03-01T10:00:00+01:00"] {
+      expect move(oak.manager, id, same).body == as_assigned and stored() == before
+    }
+
+    moved = move(oak.manager, id, march(if days_later == 29 { 2 } else { 1 }, "10:00"))
+    expect moved.text_at("status") == "requested" and not moved.contains("tuner_id")
+    expect tom.client.get("/visits/{id}").status() == 404
+  })
+}
+
+test "a visit that was attended or canceled says so first, even of the time that it has" {
+  with_london_server(() => {
+    (oak, tom) = (open_hall(), add_weekday_tuner("tom"))
+    [attended, completed, canceled] =
+      ["09:00", "11:00", "13:00"].map(clock => oak.visit_at(clock)) else panic("there are three")
+    _ = cancel(oak.manager, canceled)
+    move_clock(day * 29)
+    for id in [attended, completed] {
+      _ = assign(id, tom.id)
+      _ = check_in(tom.client, id)
+    }
+
+    _ = record(tom.client, completed)
+    for (id, clock, code) in [
+      (attended, "09:00", "already_attended"),
+      (completed, "11:00", "already_completed"),
+      (canceled, "13:00", "already_canceled"),
+    ] {
+      for starts_at in [march(1, clock), march(1, "08:00"), march(3, "09:00")] {
+        for client in [oak.manager, dispatcher()] {
+          expect refused_move(client, id, starts_at) == code
+        }
+      }
+    }
+  })
+}
+
+test "only its venue's manager or the dispatcher moves a visit, and to a real time" {
+  with_london_server(() => {
+    (oak, elm) = (open_hall(), open_hall("Elm"))
+    (tom, una) = (add_weekday_tuner("tom"), add_weekday_tuner("una"))
+    id = oak.visit_at("09:00")
+    _ = assign(id, tom.id)
+    before = stored()
+    for starts_at in [march(1, "09:00"), march(1, "10:00"), "2027-01-31T09:00:00Z"] {
+      for (client, status) in [(elm.manager, 404), (una.client, 404), (tom.client, 403)] {
+        expect move(client, id, starts_at).status() == status
+      }
+    }
+
+    expect move(dispatcher(), id + 1, march(1, "10:00")).status() == 404
+    expect move(oak.manager, id, "tomorrow").status() == 400
+    expect oak.manager.put("/visits/{id}/time", `{}`).status() == 400
+    expect stored() == before
+  })
+}
+
+test "a move to another contract's year takes its tuning from that one, if it has one to spare" {
+  with_london_server(() => {
+    oak = open_hall(ordinary: 1)
+    (id, next_year) = (oak.visit_at("09:00"), "2028-01-01T00:00:00Z")
+    for client in [oak.manager, dispatcher()] {
+      expect refused_move(client, id, next_year) == "no_contract"
+    }
+
+    renewal = add_contract(oak.venue, "2028-01-01", 1, 9).int_at("id")
+    rival = book(oak.manager, oak.upright, "2028-06-01T09:00:00Z").int_at("id")
+    for client in [oak.manager, dispatcher()] {
+      expect refused_move(client, id, next_year) == "allowance_spent"
+    }
+
+    expect move(oak.manager, id, "2027-12-31T23:59:00Z").int_at("contract_id") == oak.contract
+    _ = cancel(oak.manager, rival)
+    expect move(oak.manager, id, next_year).int_at("contract_id") == renewal
+    expect oak.used() == (0, 0)
+    expect oak.manager.get("/contracts").int_at("items.1.ordinary_used") == 1
+    expect dispatcher().get("/reports/untuned").json_at("items.0.pianos.2.is_booked") == "false"
+
+    expect dispatcher().delete("/contracts/{oak.contract}").status() == 204
+    _ = cancel(oak.manager, id)
+    expect oak.manager.get("/contracts").int_at("items.0.ordinary_used") == 0
+  })
+}
+
+test "a moved visit's day is that of its new start, by the clocks and the zone as they then are" {
+  with_london_server(() => {
+    oak = open_hall()
+    id = oak.visit_at("09:00")
+
+    // The clocks go forward on March 28.
+    expect move(oak.manager, id, march(29, "23:30")).text_at("day") == "2027-03-30"
+    expect test_db.rows("select utc_offset::text from visit") == [[some("01:00:00")]]
+
+    kill()
+    start(["TIME_ZONE=America/New_York"])
+    expect move(oak.manager, id, march(29, "23:30")).text_at("day") == "2027-03-30"
+    expect move(oak.manager, id, march(29, "23:31")).text_at("day") == "2027-03-29"
+    expect move(oak.manager, id, march(2, "04:30")).text_at("day") == "2027-03-01"
+  })
+}
+
+test "a visit's start as it's shown names the time that it has, however exactly it was booked" {
+  fraction = each("5", "123", "123456", "123456789")
+  with_london_server(() => {
+    (oak, tom) = (open_hall(), add_weekday_tuner("tom"))
+    sent = "2027-03-01T09:00:00.{fraction}Z"
+    assigned = assign(book(oak.manager, oak.upright, sent).int_at("id"), tom.id)
+    for same in [sent, assigned.text_at("starts_at")] {
+      expect move(oak.manager, assigned.int_at("id"), same).body == assigned.body
+    }
+  })
+}
+
+test "a move that's sent again under its key isn't made twice" {
+  with_london_server(() => {
+    oak = open_hall()
+    (id, ann) = (oak.visit_at("09:00"), oak.manager.with_header("idempotency-key", "k"))
+    first = move(ann, id, march(1, "10:00"))
+    _ = move(oak.manager, id, march(1, "11:00"))
+    before = stored()
+    expect move(ann, id, march(1, "10:00")).body == first.body and stored() == before
+  })
+}
