@@ -81,6 +81,10 @@ pub Dispatcher is verbs.Caller<Login> {
 
 pub fn as_person(_: Dispatcher) -> Person { Person { job: :dispatcher } }
 
+pub fn Person.as_dispatcher(self) -> Dispatcher? {
+  if @job == :dispatcher { Dispatcher {} } else { none }
+}
+
 pub check Manager { pub readonly venue_id: Id<Venues> }
 
 pub Manager is verbs.Caller<Login> {

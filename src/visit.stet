@@ -51,8 +51,9 @@ pub fn Visit.is_waiting(self) -> Bool { @status is :requested | :assigned }
 
 pub data Readings is Json { pitch_before: Pitch, pitch_after: Pitch }
 
-// A visit's new time, which is `booked` as if the visit weren't there.
-pub data Move { booked: Booking, utc_offset: Duration }
+// A visit's new time, which is `booked` as if the visit weren't there. If `is_tuner_free`, its
+// tuner could be assigned it then.
+pub data Move { booked: Booking, utc_offset: Duration, is_tuner_free: Bool }
 
 // `stay` is a move to the time that it already has.
 pub type Action = assign(Int) | release | check_in | record(Readings) | cancel | stay | move(Move)
@@ -174,16 +175,19 @@ pub fn Visit.after(self, by: Job, action: Action, now: Moment) -> Visit fails Re
     }
     :cancel => Visit { ..self, status: :canceled }
     :stay => self
-    :move(to) => Visit {
-      ..self,
-      contract_id: to.booked.contract_id,
-      day: to.booked.request.day,
-      starts_at: to.booked.period.starts_at,
-      ends_at: to.booked.period.ends_at,
-      utc_offset: to.utc_offset,
-      status: :requested,
-      tuner_id: none,
-    }
+    :move(to) if by == :dispatcher and to.is_tuner_free => @moved(to)
+    :move(to) => Visit { ..@moved(to), status: :requested, tuner_id: none }
+  }
+}
+
+fn Visit.moved(self, to: Move) -> Visit {
+  Visit {
+    ..self,
+    contract_id: to.booked.contract_id,
+    day: to.booked.request.day,
+    starts_at: to.booked.period.starts_at,
+    ends_at: to.booked.period.ends_at,
+    utc_offset: to.utc_offset,
   }
 }
 

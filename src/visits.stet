@@ -153,8 +153,20 @@ fn move_visit(person: Person, edit tx: Tx, id: Int, new: NewTime) -> Visit {
 
   piano = error.found(tx.find<Piano>(access.visible_pianos(person), current.piano_id))
   booked = decide_time(person, edit tx, piano, new.starts_at, moved: id)
-  to = Move { booked, utc_offset: calendar.utc_offset_at(new.starts_at) }
+  is_tuner_free = person.as_dispatcher() is some(dispatcher)
+    and can_keep_tuner(dispatcher, edit tx, current, booked.period)
+  to = Move { booked, utc_offset: calendar.utc_offset_at(new.starts_at), is_tuner_free }
   change_visit(person, edit tx, id, :move(to))
+}
+
+// Keeping a tuner at a new time is an assignment, so it takes their lock.
+fn can_keep_tuner(dispatcher: Dispatcher, edit tx: Tx, current: Visit, period: Period) -> Bool {
+  tuner_id = current.tuner_id else return false
+  roster.lock_tuner(dispatcher, edit tx, tuner_id)
+  wanted = Visit { ..current, starts_at: period.starts_at, ends_at: period.ends_at }
+  [tuner] =
+    read_candidates(dispatcher, edit tx, wanted, [tuner_id]) else panic("there's one for each id")
+  tuner.refusal(wanted.appointment(), roster.travel()) is none
 }
 
 data Assignment is Json { tuner_id: Int }

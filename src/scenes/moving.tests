@@ -83,6 +83,78 @@ test "a manager's move takes the tuner away, unless it names the time that the v
   })
 }
 
+test "the dispatcher's move keeps the tuner just if they could be assigned the new time" {
+  (clock, is_kept) =
+    each(("09:30", true), ("12:00", true), ("08:00", false), ("12:01", false), ("14:00", false))
+  with_london_server(() => {
+    (oak, elm, tom) = (open_hall(), open_hall("Elm"), add_weekday_tuner("tom"))
+    _ = add_weekday_tuner("una")
+    (id, other) = (oak.visit_at("09:00"), elm.visit_at("14:00"))
+    _ = assign(id, tom.id)
+    elms = assign(other, tom.id).body
+
+    moved = move(dispatcher(), id, march(1, clock))
+    expect moved.status() == 200 and moved.text_at("starts_at") == "2027-03-01T{clock}:00.000Z"
+    if is_kept {
+      expect moved.text_at("status") == "assigned" and moved.int_at("tuner_id") == tom.id
+      expect tom.client.get("/visits/{id}").body == moved.body
+    } else {
+      expect moved.text_at("status") == "requested" and not moved.contains("tuner_id")
+      expect tom.client.get("/visits/{id}").status() == 404
+    }
+
+    expect elm.manager.get("/visits/{other}").body == elms
+  })
+}
+
+test "leave and overtime count at the new time, and a revoked token doesn't" {
+  with_london_server(() => {
+    (oak, tom) = (open_hall(), add_weekday_tuner("tom").id)
+    id = oak.visit_at("09:00")
+    expect move(dispatcher(), id, march(1, "10:00")).text_at("status") == "requested"
+    _ = assign(id, tom)
+    _ = helpers.add_entry(tom, "overtime", march(6, "09:00"), march(6, "12:00"))
+    _ = helpers.add_entry(tom, "leave", march(2, "10:29"), march(2, "12:00"))
+    _ = dispatcher().delete("/accounts/{tom}/token")
+    expect move(dispatcher(), id, march(6, "09:00")).int_at("tuner_id") == tom
+    expect move(dispatcher(), id, march(2, "09:00")).text_at("status") == "requested"
+  })
+}
+
+test "naming a visit's time keeps even a tuner who could no longer be assigned it" {
+  with_london_server(() => {
+    (oak, tom) = (open_hall(), add_weekday_tuner("tom").id)
+    id = oak.visit_at("09:00")
+    as_assigned = assign(id, tom).body
+    move_clock(day * 28 + 10m)
+    _ = helpers.set_hours(tom, [])
+    expect move(dispatcher(), id, march(1, "09:00")).body == as_assigned
+  })
+}
+
+test "a visit that its tuner is late for can be put off, and is then worked at its new time" {
+  with_london_server(() => {
+    (oak, tom) = (open_hall(), add_weekday_tuner("tom"))
+    _ = add_weekday_tuner("una")
+    id = book(oak.manager, oak.upright, march(1, "09:00")).int_at("id")
+    _ = assign(id, tom.id)
+    move_clock(day * 28 + 10m)
+    free_times = "/pianos/{oak.upright}/free-times?from=2027-03-01&to=2027-03-01"
+    expect oak.manager.get(free_times).text_at("items.0.starts_at") == "2027-03-01T10:30:00.000Z"
+
+    expect move(dispatcher(), id, march(1, "15:00")).int_at("tuner_id") == tom.id
+    expect oak.manager.get(free_times).text_at("items.0.starts_at") == "2027-03-01T09:30:00.000Z"
+    expect refusal(check_in(tom.client, id)) == "not_started"
+    move_clock(5h + 49m)
+    expect refusal(check_in(tom.client, id)) == "not_started"
+    move_clock(1m)
+    expect check_in(tom.client, id).status() == 200
+    expect refused_move(dispatcher(), id, march(2, "09:00")) == "already_attended"
+    _ = record(tom.client, id)
+    expect refused_move(dispatcher(), id, march(2, "09:00")) == "already_completed"
+  })
+}
+
 test "a visit that was attended or canceled says so first, even of the time that it has" {
   with_london_server(() => {
     (oak, tom) = (open_hall(), add_weekday_tuner("tom"))
