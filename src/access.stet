@@ -181,6 +181,11 @@ pub fn visible_rooms(person: Person) -> sql.Rows<Rooms> {
   }
 }
 
+// Locking takes writable rows, which a manager isn't given. This reads and changes nothing.
+pub fn lock_room(edit tx: Tx, id: Id<Rooms>) {
+  _ = tx.one<Int>("select id from {Rooms.rows()} where id = {id} for no key update")
+}
+
 // ## Pianos
 
 pub type Pianos {}

@@ -152,11 +152,21 @@ fn move_visit(person: Person, edit tx: Tx, id: Int, new: NewTime) -> Visit {
   if new.starts_at == current.starts_at { return current }
 
   piano = error.found(tx.find<Piano>(access.visible_pianos(person), current.piano_id))
+
+  // A room's moves take turns. Otherwise those to one time each wait in the constraint for the
+  // others, and with enough of them the deadlocks never clear. A booking's `on conflict` backs off.
+  access.lock_room(edit tx, piano.room_id)
   booked = decide_time(person, edit tx, piano, new.starts_at, moved: id)
   is_tuner_free = person.as_dispatcher() is some(dispatcher)
     and can_keep_tuner(dispatcher, edit tx, current, booked.period)
   to = Move { booked, utc_offset: calendar.utc_offset_at(new.starts_at), is_tuner_free }
-  change_visit(person, edit tx, id, :move(to))
+
+  // Another visit may have taken the room since the diary was read. An update has no `on conflict`,
+  // so this gives the constraint's refusal its code.
+  tx.savepoint(nested => change_visit(person, edit nested, id, :move(to))) catch e {
+    if e.cause == :duplicate("one_tuning_per_room") { fail refused(:room_taken) }
+    fail e
+  }
 }
 
 // Keeping a tuner at a new time is an assignment, so it takes their lock.

@@ -134,6 +134,30 @@ def race_assignments_against_leave():
         assert call(DISPATCHER, "GET", f"/visits?tuner_id={tuner_id}")[1]["items"] == []
 
 
+def move(token, visit, start, copy=0):
+    return call(token, "PUT", f"/visits/{visit}/time", {"starts_at": start.isoformat()}, copy)
+
+
+def race_moves_and_bookings_for_a_room():
+    venue, manager = open_venue(tunings=1000)
+    piano = add_piano(venue)
+    visits = [book(manager, piano, TOMORROW + timedelta(hours=2 * i))[1]["id"] for i in range(16)]
+    for days in range(3, 43):
+        start, movers = TOMORROW + timedelta(days=days), [16, 8, 2, 1][days % 4]
+        before = every_page(f"/visits?piano_id={piano}&")
+
+        def send(i):
+            if i < movers:
+                return move([manager, DISPATCHER][i // 2 % 2], visits[i], start, i)
+            return book(manager, piano, start, i)
+
+        count = min(2 * movers, 16)
+        outcomes = race(count, send)
+        assert outcomes[200, None] + outcomes[201, None] == 1, outcomes
+        assert outcomes[409, "room_taken"] == count - 1, outcomes
+        assert len([visit for visit in every_page(f"/visits?piano_id={piano}&") if visit not in before]) == 1
+
+
 def plan_a_month_with_the_most_shifts():
     # These 1,400 shifts nearly fill a body. They last seven minutes each, and run from 00:00 to 23:20.
     def clock(minutes):
@@ -159,6 +183,8 @@ def plan_a_month_with_the_most_shifts():
         assert assign(visits[-1], tuners[-1])[0] == 200
     free = call(DISPATCHER, "GET", f"/visits/{visits[0]}/free-tuners")[1]["items"]
     assert [tuner["id"] for tuner in free] == tuners
+    later = datetime.fromisoformat(offers[1]["starts_at"].replace("Z", "+00:00"))
+    assert move(DISPATCHER, visits[0], later)[1]["tuner_id"] == tuners[-1]
     assert call(DISPATCHER, "PUT", f"/tuners/{tuners[-1]}/hours", {"hours": []})[1]["released"] == visits
 
 
@@ -198,6 +224,7 @@ try:
     race_for_a_room_and_a_tuner()
     race_for_travel_time()
     race_assignments_against_leave()
+    race_moves_and_bookings_for_a_room()
     plan_a_month_with_the_most_shifts()
     tune_a_piano_with_the_largest_inputs()
 finally:
