@@ -28,6 +28,7 @@ type Step =
   | check_in(Pick, Person?)
   | record(Pick, Person?)
   | cancel(Pick, Person?)
+  | move(Pick, Person?, Hour)
   | promise(Room, Hour, Hours)
   | withdraw(Pick, Person?)
   | wait(Hours)
@@ -146,6 +147,24 @@ fn World.take_step(edit self, step: Step) {
         @rota.entries[i].stage = :canceled
       }
     }
+    :move(pick, who, hour) => {
+      i = index_of(pick, @rota.entries.size) else return
+      entry = @rota.entries[i]
+      by = who else manager_of(entry.venue())
+      reply = helpers.move(@client(by), entry.id, at(hour))
+      if @agrees(reply, 200, @rota.why_not_move(entry, by, hour)) {
+        moved = @rota.moved(entry, by, hour)
+        @rota.entries[i] = moved
+        if moved.contract() != entry.contract() { @outcomes.add("moved to another contract") }
+        if hour != entry.hour and by == :dispatcher and entry.tuner is not none {
+          @outcomes.add(if moved.tuner is none { "tuner lost" } else { "tuner kept" })
+        }
+      } else {
+        @outcomes.add(
+          "move refused: {if reply.status() == 409 { reply.text_at("code") } else { "access" }}"
+        )
+      }
+    }
     :promise(room, from, hours) => {
       until = from + hours
       reply = promise(@client(manager_of(room.venue)), @rooms[Int(room)], at(from), at(until))
@@ -216,6 +235,9 @@ data ShownPiano is Json { name: Text, is_booked: Bool }
 data ShownVisit is Json {
   id: Int,
   contract_id: Int,
+  day: Text,
+  starts_at: Moment,
+  ends_at: Moment,
   status: Text,
   tuner_id: Int?,
   pitch_before: F64?,
@@ -238,6 +260,9 @@ fn World.shown_visit(self, entry: Entry) -> ShownVisit {
   ShownVisit {
     id: entry.id,
     contract_id: @contracts[Int(entry.contract() else panic("it was booked under one"))],
+    day: if entry.hour < 24 { "2027-03-02" } else { "2027-03-03" },
+    starts_at: moment_at(entry.hour),
+    ends_at: moment_at(entry.hour) + 1m * entry.piano.minutes,
     status: entry.stage.name,
     tuner_id: entry.tuner.map(tuner => @people[Int(tuner)].id),
     pitch_before: entry.pitch.map(pitch => F64(pitch)),
@@ -378,6 +403,56 @@ test "a changing rota meets each of its outcomes" {
     world = play(changing_rota(0))
     for outcome in ["off_duty", "tuner_busy", "no_travel_time", "released", "some times withheld"] {
       expect world.outcomes.has(outcome)
+    }
+  })
+}
+
+fn restless_night(seed: Int) -> List<Step> {
+  var rng = random.new(u64(seed)), steps = List<Step>()
+
+  // These spend Oak's new ordinary tunings, and leave one of the old year's to be moved.
+  steps += [:book(:upright, 27), :book(:spinet, 27), :book(:spinet, 21), :move(0, none, 24)]
+
+  // By chance alone, a visit is seldom moved onto another of its tuner's, out of its window, or
+  // past the end of Elm's contract.
+  steps += [:assign(0, :tom), :assign(2, :tom), :move(2, :dispatcher, 22)]
+  steps += [:book(:grand, 24), :move(0, none, 25), :book(:school_grand, 23), :move(0, none, 24)]
+  for now in 20..=24 {
+    for _ in 0..22 {
+      (pick, hour, tuner) =
+        (rng.below(6), now + rng.below(28 - now), one_of(edit rng, [Person.tom, :una]))
+      match rng.below(10) {
+        0..=2 => steps += [:assign(pick, tuner), :move(pick, :dispatcher, hour)]
+        3 => steps.push(:move(pick, none, hour))
+        4 => steps.push(:move(pick, one_of(edit rng, Person.all), 20 + rng.below(8)))
+        5..=7 => steps.push(random_rota_step(edit rng, now))
+        else => steps.push(random_step(edit rng, now))
+      }
+    }
+
+    steps.push(:wait(1))
+  }
+
+  steps
+}
+
+test "the server agrees with the model while visits keep moving" (seed: Seed) {
+  set_time_limit(5m)
+  with_server(() => { _ = play(restless_night(seed)) })
+}
+
+test "moving visits meets each of its outcomes" {
+  set_time_limit(5m)
+  with_server(() => {
+    world = play(restless_night(0))
+    for outcome in ["tuner kept", "tuner lost", "moved to another contract"] {
+      expect world.outcomes.has(outcome)
+    }
+
+    for reason in [
+      "access", "in_the_past", "no_contract", "allowance_spent", "not_quiet", "room_taken",
+    ] {
+      expect world.outcomes.has("move refused: {reason}")
     }
   })
 }

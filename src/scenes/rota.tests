@@ -139,6 +139,16 @@ pub fn Rota.release(edit self, tuner: Person) -> List<Int> {
   ids
 }
 
+// ## Moving
+
+pub fn Rota.moved(self, entry: Entry, by: Person, hour: Int) -> Entry {
+  if hour == entry.hour { return entry }
+  moved = Entry { ..entry, hour }
+  is_kept =
+    by == :dispatcher and entry.tuner is some(tuner) and @why_not_assign(moved, tuner).is_empty()
+  if is_kept { moved } else { Entry { ..moved, stage: :requested, tuner: none } }
+}
+
 // ## Refusals
 // Each function lists every reason that applies, as a 409's code or else as a status.
 
@@ -198,6 +208,15 @@ pub fn why_not_cancel(entry: Entry, by: Person) -> List<Text> {
     ("already_attended", entry.stage == :attended and by != :dispatcher),
     ("already_{entry.stage}", entry.stage is :completed | :canceled),
   ])
+}
+
+pub fn Rota.why_not_move(self, entry: Entry, by: Person, hour: Int) -> List<Text> {
+  if not by.sees(entry) { return ["404"] }
+  if by.is_tuner { return ["403"] }
+  if entry.stage is :attended | :completed | :canceled { return ["already_{entry.stage}"] }
+  if hour == entry.hour { return [] }
+  without_it = Rota { ..self, entries: @entries.filter(other => other.id != entry.id) }
+  without_it.why_not_book(Entry { ..entry, hour })
 }
 
 pub fn Rota.why_not_withdraw(self, window: Window, by: Person) -> List<Text> {
