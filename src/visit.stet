@@ -73,6 +73,7 @@ pub fn Visit.after(self, by: Job, action: Action, now: Moment) -> Visit fails Re
   spec was_attended = @status is :attended | :completed
   spec is_waiting = @status is :requested | :assigned
   spec may_cancel = by == :dispatcher or by == :manager(@venue_id)
+  spec may_move = may_cancel
 
   // It stays the visit that was booked, and only a move gives it another time or contract.
   claim if succeeds and action is not :move(_) {
@@ -83,6 +84,44 @@ pub fn Visit.after(self, by: Job, action: Action, now: Moment) -> Visit fails Re
       pitch_before: result.pitch_before,
       pitch_after: result.pitch_after,
     }
+  }
+
+  // Its own venue or the dispatcher can move it until the check-in. After that they're told why
+  // not.
+  claim if action is :stay | :move(_) {
+    succeeds == (may_move and is_waiting)
+      and (may_move or fails Refusal.not_allowed)
+      and (if may_move and @status == :attended { fails Refusal.already_attended })
+      and (if may_move and @status == :completed { fails Refusal.already_completed })
+      and (if may_move and @status == :canceled { fails Refusal.already_canceled })
+  }
+
+  claim if succeeds and action == :stay { result == self }
+
+  // It takes the time, date and contract that were booked, and keeps its tuner just if the
+  // dispatcher moved it and they're free. Nothing else changes.
+  claim if succeeds and action is :move(to) {
+    result == Visit {
+      ..self,
+      contract_id: to.booked.contract_id,
+      day: to.booked.request.day,
+      starts_at: to.booked.period.starts_at,
+      ends_at: to.booked.period.ends_at,
+      utc_offset: to.utc_offset,
+      status: if by == :dispatcher and to.is_tuner_free { @status } else { :requested },
+      tuner_id: if by == :dispatcher and to.is_tuner_free { @tuner_id } else { none },
+    }
+  }
+
+  // The harm to the record: once a visit is attended or canceled, no action changes when it was or
+  // who paid for it.
+  claim if succeeds and not (is_waiting and result.is_waiting()) {
+    (result.period(), result.day, result.contract_id) == (@period(), @day, @contract_id)
+  }
+
+  // The harm to a tuner: a venue never leaves them expected at a time that they weren't given.
+  claim if succeeds and by != :dispatcher and result.tuner_id is not none {
+    result.period() == @period()
   }
 
   // Only the tuner who attended writes readings, and theirs are kept as they gave them.

@@ -95,6 +95,21 @@ fn request_visit(manager: Manager, edit tx: Tx, new: NewVisit) -> Created<Visit>
 
 // A visit that's being `moved` isn't counted, so it takes up neither its room nor a tuning.
 fn decide_time(person: Person, edit tx: Tx, piano: Piano, starts_at: Time, moved: Int?) -> Booking {
+  // It's what `decide` allowed for that piano and time, by the clock, on the diary that was read.
+  claim if succeeds {
+    result.request.piano_id == piano.id
+      and result.request.class == piano.class
+      and result.request.starts_at == starts_at
+      and (any calendar.date_of(at) returned day { at == starts_at and day == result.request.day })
+      and (any booking.decide(_, _, _) returned decided { decided == result })
+  }
+
+  claim before booking.decide(request, diary, now) {
+    (any read_diary(_, _, subject, asked, left_out) returned stored {
+      subject == piano and asked == request and left_out == moved and stored == diary
+    }) and last Clock.now returned now
+  }
+
   day = calendar.date_of(starts_at)
 
   // West of Greenwich the year 1 begins in the year 0, which Postgres can't be asked about.
@@ -147,6 +162,38 @@ fn add_visit(manager: Manager, edit tx: Tx, piano: Piano, booked: Booking) -> Vi
 data NewTime is Json { starts_at: Time }
 
 fn move_visit(person: Person, edit tx: Tx, id: Int, new: NewTime) -> Visit {
+  claim if succeeds { result.starts_at == new.starts_at }
+
+  // Only this visit is changed, and only to what was decided for its piano, without counting it.
+  claim before change_visit(caller, _, changed, action) {
+    caller.job == person.job
+      and changed == id
+      and (action == :stay
+        or action is :move(to) and any change_visit(_, _, _, _) returned current {
+          current.starts_at != new.starts_at
+            and (any Tx.find<Piano, sql.Rows<Pianos>, Id<Pianos>>(_, _, sought) returned found {
+              sought == current.piano_id
+                and any decide_time(_, _, piano, at, moved) returned booked {
+                  found == some(piano)
+                    and at == new.starts_at
+                    and moved == some(id)
+                    and booked == to.booked
+                }
+            })
+        })
+  }
+
+  // For the dispatcher, its tuner counts as free just if they were found so for the new time.
+  claim before change_visit(_, _, _, action) {
+    if action is :move(to) and person.job == :dispatcher {
+      any can_keep_tuner(_, _, subject, period) returned is_free {
+        is_free == to.is_tuner_free
+          and period == to.booked.period
+          and any change_visit(_, _, _, _) returned current { current == subject }
+      }
+    }
+  }
+
   // This changes nothing, but refuses a caller or a visit before the new time is looked at.
   current = change_visit(person, edit tx, id, :stay)
   if new.starts_at == current.starts_at { return current }
@@ -171,6 +218,23 @@ fn move_visit(person: Person, edit tx: Tx, id: Int, new: NewTime) -> Visit {
 
 // Keeping a tuner at a new time is an assignment, so it takes their lock.
 fn can_keep_tuner(dispatcher: Dispatcher, edit tx: Tx, current: Visit, period: Period) -> Bool {
+  // The answer is that of an assignment, once the tuner has been locked and read for that period.
+  claim if succeeds and current.tuner_id is none { not result }
+  claim if succeeds and current.tuner_id is some(its_tuner) {
+    (any roster.lock_tuner(_, _, locked) returned _ { locked == its_tuner })
+      and any read_candidates(_, _, subject, named) returned candidates {
+        subject.id == current.id
+          and subject.venue_id == current.venue_id
+          and subject.period() == period
+          and named.size == 1
+          and named[0] == its_tuner
+          and any roster.travel() returned travel {
+            candidates.size == 1
+              and result == (candidates[0].refusal(subject.appointment(), travel) is none)
+          }
+      }
+  }
+
   tuner_id = current.tuner_id else return false
   roster.lock_tuner(dispatcher, edit tx, tuner_id)
   wanted = Visit { ..current, starts_at: period.starts_at, ends_at: period.ends_at }
