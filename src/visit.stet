@@ -46,7 +46,7 @@ pub fn Visit.appointment(self) -> Appointment {
   Appointment { venue_id: @venue_id, period: @period() }
 }
 
-// Whether it can still be assigned.
+// Whether it can still be assigned or moved.
 pub fn Visit.is_waiting(self) -> Bool { @status is :requested | :assigned }
 
 pub data Readings is Json { pitch_before: Pitch, pitch_after: Pitch }

@@ -146,7 +146,7 @@ fn read_diary(person: Person, edit tx: Tx, piano: Piano, request: Request, moved
 }
 
 // The row is itself the draw on the allowance, so there's no counter to keep in step with it. It
-// can only conflict with a booking that has taken the room since the diary was read.
+// can only conflict with a visit that has taken the room since the diary was read.
 fn add_visit(manager: Manager, edit tx: Tx, piano: Piano, booked: Booking) -> Visit {
   tx.execute_one<Visit>("""
     insert into {access.own_visits(manager)}
