@@ -38,3 +38,50 @@ Each was seen, and follows from README.md or NOTES.md, but could hurt a user.
    `no_contract`, and then `allowance_spent` once the new year's tunings were booked. This is the open
    question in NOTES.md.
 7. **Changing TIME_ZONE can leave a visit assigned outside its tuner's hours,** with no warning.
+
+## 6 January 2027, a second review, at 142a3ac
+**No bug found.**
+
+### What was tried
+This looked where the first review didn't. All of it ran against the built program, on Postgres.
+- **The untuned report, against an independent model:** 250 venues in each of two zones, with
+  contracts that renew yesterday, today or tomorrow, visits at every stage, and pages of 1, 7 and
+  100. Nothing differed, and each tuner saw just their own visit, venue, room and piano.
+- **Upgrades** from the first release (7efb005) and the one before moves (d1032a6), with the old
+  build still serving, and then a rollback. Also a dump and restore. Nothing was lost, and old visits
+  could be moved, released and completed.
+- **1,375 cut database connections,** while six clients retried 1,620 writes with idempotency keys.
+  Each was done once, and no `released` list was lost.
+- **Races without a move,** across two copies, 150 times each. A booking raced the deletion of its
+  window, piano or contract, a check-in raced a reassignment, and readings raced a cancel. Two
+  overlapping contracts were entered, both of a visit's windows or overtimes were deleted, and two
+  dispatchers revoked each other. Each got a right answer.
+- **Crowds and size:** 100 writes at once for one venue or tuner, 1,260 shifts in a week, and over
+  2,600 visits released by one change, which took 2 s. With 438,000 quiet windows and 97,000 rota
+  entries, 100 requests at once for a month's free times took 2 s, and a week's leave for each of 200
+  tuners took 7 s in all. None failed.
+- **Odd settings, filters and bodies,** summer time up to the year 9997, and README.md's example.
+
+### For the owner to decide
+The seven above still stand. Each of these was seen, and breaks no written rule, but could hurt a user.
+
+8. **Readings that were entered by mistake can't be withdrawn.** They can be replaced, but even the
+   dispatcher's cancel gets `already_completed`. So readings on the wrong visit cost its venue a
+   tuning, and take an untuned piano off the report for the year.
+9. **Restoring a backup revives the tokens that were revoked since.** A tuner's token got 401 once it
+   was revoked, and 200 after the restore. `GET /accounts` doesn't show who has a working token, and
+   README.md doesn't say to revoke them again.
+10. **Mistaken leave can't be undone.** Leave that was entered to March 2028 for March 2027 released
+    all of a tuner's later visits, and deleting it gave none back. The visits no longer say whose they
+    were, so the dispatcher has to have kept the first reply's `released`.
+11. **Leave doesn't mention a visit that has just started.** A tuner was put on leave for the day just
+    after a visit's start, without having checked in. `released` was empty, and the visit stayed
+    `assigned`, so nothing tells the dispatcher that nobody is going.
+12. **An assignment doesn't notice that the visit has moved.** A manager moved one from 2 to 9 March,
+    and an assignment that followed got 200 for the 9th. The tuner was free then, but a dispatcher who
+    was working from an earlier list only learns of the move by reading the reply's times.
+13. **A request that no tuner can take still hides free times.** The only tuner starts at 09:00, and
+    another venue asked for 08:30. That took 09:00, 09:30 and 10:00 out of the free times.
+14. **Two slips get no warning.** An unknown filter is ignored, so `GET /visits?room_id=999` and
+    `?to=…` list every visit, though other routes take those names. And with a DISPATCHER_TOKEN that
+    ends in a newline, the server starts, and the token gets 401.
