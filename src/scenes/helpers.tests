@@ -3,6 +3,7 @@
 import json
 import keys { FakeKeys }
 import tasks
+import time
 import server/db { Schema }
 import server/scenarios { Reply, TestClient, as_user, move_clock }
 import server/test_db
@@ -116,6 +117,10 @@ pub fn add_contract(venue: Int, starts_on: Str, ordinary: Int, concert: Int) -> 
 // A time in March 2027, in UTC.
 pub fn march(day: Int, clock: Str) -> Text { "2027-03-{day.zero_pad(2)}T{clock}:00Z" }
 
+pub fn set_clock(to: Str) {
+  move_clock((time.parse(to) else panic("that's a time")) - Clock.now())
+}
+
 pub fn window_terms(room: Int, from: Str, until: Str) -> Text {
   json.object().put("room_id", room).put("starts_at", from).put("ends_at", until).finish()
 }
@@ -161,6 +166,13 @@ pub fn open_hall(name: Str = "Oak", ordinary: Int = 3, concert: Int = 3) -> Hall
   }
 }
 
+// Oak, with no grand and no concert tunings.
+pub fn open_small_hall(ordinary: Int = 1) -> Hall {
+  hall = open_hall("Oak", ordinary, concert: 0)
+  expect dispatcher().delete("/pianos/{hall.grand}").status() == 204
+  hall
+}
+
 // The ordinary and concert tunings that its first contract has used.
 pub fn Hall.used(self) -> (Int, Int) {
   listed = @manager.get("/contracts")
@@ -192,6 +204,8 @@ pub fn check_in(client: TestClient, visit: Int) -> Reply {
 pub fn record(client: TestClient, visit: Int, before: Str = "437.5", after: Str = "440") -> Reply {
   client.put("/visits/{visit}/readings", "\{\"pitch_before\":{before},\"pitch_after\":{after}}")
 }
+
+pub fn report(query: Str = "") -> Reply { dispatcher().get("/reports/untuned{query}") }
 
 // Each shift is written like "mon 09:00 17:00".
 pub fn hours_terms(shifts: [Text]) -> Text {

@@ -3,13 +3,12 @@ import time
 import server/scenarios { Reply, day, kill, move_clock, start }
 import ./helpers {
   add_contract, add_manager, add_piano, add_room, add_tuner, add_venue, assign, book, cancel,
-  check_in, dispatcher, march, open_hall, record, with_server,
+  check_in, dispatcher, march, move, open_hall, open_small_hall, record, report, set_clock,
+  with_london_server, with_server,
 }
 
 with scenarios
 with Keys, keys.KeyChecks = helpers.fake_keys()
-
-fn report(query: Str = "") -> Reply { dispatcher().get("/reports/untuned{query}") }
 
 test "a venue is listed if a class has both an untuned piano and a tuning left" {
   with_server(() => {
@@ -124,5 +123,64 @@ test "spare ordinary tunings don't cover a second concert grand" {
 
     _ = add_piano(hall.stage, "Second grand", :concert)
     expect report().json_at("items.0.covers_all") == "false"
+  })
+}
+
+test "a venue whose last tuning was missed is listed until that's done, moved or canceled" {
+  status = each("requested", "assigned", "attended")
+  remedy = each("readings", "move", "cancel")
+  with_london_server(() => {
+    (oak, tom) = (open_small_hall(), add_tuner("tom"))
+    id = book(oak.manager, oak.upright, march(1, "09:00")).int_at("id")
+    set_clock(march(1, "10:29"))
+    if status != "requested" { _ = assign(id, tom.id) }
+    if status == "attended" { _ = check_in(tom.client, id) }
+    expect oak.manager.get("/visits/{id}").text_at("status") == status
+    expect report().int_at("items.size") == 0
+
+    set_clock(march(1, "10:30"))
+    missed = report()
+    expect missed.int_at("items.size") == 1 and missed.int_at("items.0.ordinary_left") == 0
+    for flag in ["covers_all", "pianos.0.is_booked", "pianos.0.is_overdue"] {
+      expect missed.json_at("items.0.{flag}") == "true"
+    }
+
+    match remedy {
+      "readings" => {
+        _ = assign(id, tom.id)
+        _ = check_in(tom.client, id)
+        expect record(tom.client, id).status() == 200 and report().int_at("items.size") == 0
+      }
+      "move" if status == "attended" => {
+        expect move(oak.manager, id, march(2, "09:00")).status() == 409
+        expect report().body == missed.body
+      }
+      "move" => {
+        expect move(oak.manager, id, march(2, "09:00")).status() == 200
+        expect report().int_at("items.size") == 0
+      }
+      else => {
+        expect cancel(dispatcher(), id).status() == 200
+        expect report().int_at("items.0.ordinary_left") == 1
+        for flag in ["is_booked", "is_overdue"] {
+          expect report().json_at("items.0.pianos.0.{flag}") == "false"
+        }
+      }
+    }
+  })
+}
+
+test "a missed visit doesn't list a venue whose piano was tuned by another" {
+  with_london_server(() => {
+    (oak, tom) = (open_small_hall(2), add_tuner("tom"))
+    _ = book(oak.manager, oak.upright, march(1, "09:00"))
+    id = book(oak.manager, oak.upright, march(1, "11:00")).int_at("id")
+    set_clock(march(1, "11:00"))
+    _ = assign(id, tom.id)
+    _ = check_in(tom.client, id)
+    expect report().int_at("items.size") == 1
+
+    _ = record(tom.client, id)
+    expect report().int_at("items.size") == 0
   })
 }
