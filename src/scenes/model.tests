@@ -230,7 +230,7 @@ data ShownContract is Json { ordinary_used: Int, concert_used: Int }
 data ShownWindow is Json { id: Int }
 data ShownTuner is Json { name: Text }
 data ShownTime is Json { starts_at: Moment }
-data ShownPiano is Json { name: Text, is_booked: Bool }
+data ShownPiano is Json { name: Text, is_booked: Bool, is_overdue: Bool }
 
 data ShownVisit is Json {
   id: Int,
@@ -283,8 +283,11 @@ fn World.compare(self) {
       ordinary_left: @rota.left(year, false),
       concert_left: @rota.left(year, true),
       covers_all: @rota.covers_all(year),
-      pianos: @rota.untuned(year)
-        .map(piano => ShownPiano { name: piano.name, is_booked: @rota.is_booked(year, piano) }),
+      pianos: @rota.untuned(year).map(piano => ShownPiano {
+        name: piano.name,
+        is_booked: @rota.is_booked(year, piano),
+        is_overdue: @rota.is_overdue(year, piano),
+      }),
     })
 
   expect listed<ShownWindow>(dispatcher(), "/quiet-windows")
@@ -476,4 +479,16 @@ test "the server agrees with the model on either side of the travel time" {
     ])
     expect world.outcomes.has("no_travel_time")
   })
+}
+
+// Oak spends all of its old year's tunings. Two visits then end, each at any of its stages.
+test "the server agrees with the model on which visits were missed" {
+  progress: List<Step> = [:assign(0, :tom), :check_in(0, none), :record(0, none)]
+  other: List<Step> = [:assign(1, :una), :check_in(1, none), :record(1, none)]
+  var steps: List<Step> = [:book(:upright, 23), :book(:spinet, 23), :promise(:stage, 20, 2)]
+  steps += [:book(:grand, 20), :book(:spinet, 20), :wait(1)]
+  steps.extend(progress[..each(0..=3)])
+  steps.extend(other[..each(0..=3)])
+  steps += [:wait(1), :wait(1)]
+  with_server(() => { expect not play(steps).rota.can_cover_one(:oak_old) })
 }

@@ -260,9 +260,19 @@ pub fn Rota.is_booked(self, contract: Contract, piano: Piano) -> Bool {
   @draws(contract).any(entry => entry.piano == piano)
 }
 
+pub fn Rota.is_overdue(self, contract: Contract, piano: Piano) -> Bool {
+  @draws(contract).any(entry => {
+    entry.piano == piano and entry.stage != :completed and entry.last_minute() <= @now * 60
+  })
+}
+
+pub fn Rota.can_cover_one(self, contract: Contract) -> Bool {
+  @untuned(contract).any(piano => @left(contract, piano.is_concert) > 0)
+}
+
 pub fn Rota.reported(self) -> List<Contract> {
   Venue.all.filter_map(venue => contract_at(venue, @now)).filter(contract => {
-    @untuned(contract).any(piano => @left(contract, piano.is_concert) > 0)
+    @can_cover_one(contract) or @untuned(contract).any(piano => @is_overdue(contract, piano))
   })
 }
 
