@@ -57,8 +57,10 @@ These hold even when requests race:
 - A venue has no quota of quiet windows or canceled visits.
 - A piano is untuned until its readings are recorded, even if it's booked. The report then marks it
   `is_booked`.
-- The report lists a venue if its allowance could cover at least one of its untuned pianos, and
-  `covers_all` says whether it's enough for all of them.
+- A visit is overdue from the moment of its `ends_at`, until it's completed or canceled. The report
+  marks a piano `is_overdue` if it has such a visit under the current contract.
+- The report lists a venue if one of its untuned pianos is overdue, or could be covered by its
+  allowance. `covers_all` says whether that's enough for all of them that aren't booked.
 - Apart from a tuner's hours, nothing that the dispatcher enters can be edited. A piano or a contract
   can be deleted while it has no visit. A canceled visit counts, but not one that has moved to
   another contract.

@@ -1,5 +1,5 @@
 // The dispatcher's question: which venues have pianos still untuned this contract year, and
-// allowance left to cover them?
+// either allowance left to cover them or a visit that was missed?
 import json { Json }
 import sql { Row }
 import time { Date }
@@ -18,7 +18,8 @@ pub fn add_routes(edit router: http.Router<Login>) {
 }
 
 // A piano that has no completed visit under its venue's current contract. If it `is_booked`, a
-// visit under that contract has already drawn its tuning.
+// visit under that contract has already drawn its tuning. If it `is_overdue`, such a visit has
+// reached its end.
 data UntunedPiano is Json, Row {
   id: Id<Pianos>,
   venue_id: Id<Venues>,
@@ -26,6 +27,7 @@ data UntunedPiano is Json, Row {
   name: Text,
   class: Class,
   is_booked: Bool,
+  is_overdue: Bool,
 }
 
 data UntunedVenue is Json {
@@ -42,8 +44,9 @@ data UntunedVenue is Json {
 data Listed is Row { name: Text, contract: Contract }
 
 fn list_untuned(dispatcher: Dispatcher, edit tx: Tx, paging: Paging) -> Page<UntunedVenue> {
-  today = calendar.date_of(Clock.now())
-  untuned = untuned_pianos(dispatcher, today)
+  now = Clock.now()
+  today = calendar.date_of(now)
+  untuned = untuned_pianos(dispatcher, today, now)
   venues: sql.Rows<Listed> = """
     select venue.name, contract.*
     from {contracts.with_use(access.as_person(dispatcher))} contract
@@ -51,7 +54,8 @@ fn list_untuned(dispatcher: Dispatcher, edit tx: Tx, paging: Paging) -> Page<Unt
     where {today} between contract.starts_on and contract.ends_on and exists (
       select 1 from {untuned} piano
       where piano.venue_id = venue.id and (
-        piano.class = 'ordinary' and contract.ordinary_used < contract.ordinary_tunings
+        piano.is_overdue
+        or piano.class = 'ordinary' and contract.ordinary_used < contract.ordinary_tunings
         or piano.class = 'concert' and contract.concert_used < contract.concert_tunings))
     """
   page = tx.page<Listed>(venues, "venue_id", paging.page())
@@ -66,13 +70,16 @@ fn list_untuned(dispatcher: Dispatcher, edit tx: Tx, paging: Paging) -> Page<Unt
   Page { items, next: page.next }
 }
 
-fn untuned_pianos(dispatcher: Dispatcher, today: Date) -> sql.Rows<UntunedPiano> {
+fn untuned_pianos(dispatcher: Dispatcher, today: Date, now: Moment) -> sql.Rows<UntunedPiano> {
   visits = access.all_visits(dispatcher)
   """
     select piano.*, exists (
       select 1 from {visits}
       where visit.piano_id = piano.id and visit.contract_id = contract.id
-        and visit.status <> 'canceled') as is_booked
+        and visit.status <> 'canceled') as is_booked, exists (
+      select 1 from {visits}
+      where visit.piano_id = piano.id and visit.contract_id = contract.id
+        and visit.status <> 'canceled' and visit.ends_at <= {now}) as is_overdue
     from {access.all_pianos(dispatcher)}
     join {access.all_contracts(dispatcher)} on contract.venue_id = piano.venue_id
     where {today} between contract.starts_on and contract.ends_on and not exists (
