@@ -1,87 +1,20 @@
 #!/usr/bin/env python3
 """Runs two copies of the built program on one database, and races requests across them."""
-import json
 import os
 import subprocess
 import time
-import urllib.error
-import urllib.request
 from collections import Counter
 from concurrent.futures import ThreadPoolExecutor
 from datetime import datetime, timedelta, timezone
 
-DISPATCHER = "the-dispatcher-token-for-this-script"
-PORTS = [int(os.environ["PORT"]), int(os.environ["PORT"]) + 1]
-TOMORROW = datetime.now(timezone.utc) + timedelta(days=1)
-opener = urllib.request.build_opener(urllib.request.ProxyHandler({}))
-
-
-def call(token, method, path, body=None, copy=0):
-    request = urllib.request.Request(
-        f"http://127.0.0.1:{PORTS[copy % 2]}{path}",
-        data=None if body is None else json.dumps(body, separators=(",", ":")).encode(),
-        method=method,
-        headers={"authorization": f"Bearer {token}", "content-type": "application/json"},
-    )
-    try:
-        reply = opener.open(request, timeout=60)
-    except urllib.error.HTTPError as refusal:
-        reply = refusal
-    with reply:
-        return reply.status, json.loads(reply.read()) if path != "/healthz" else None
-
-
-def add(path, token=DISPATCHER, **body):
-    status, reply = call(token, "POST", path, body or None)
-    assert status == 201, (path, status, reply)
-    return reply
-
-
-def every_page(path, token=DISPATCHER):
-    items, page = [], {"next": ""}
-    while "next" in page:
-        status, page = call(token, "GET", f"{path}after={page['next']}")
-        assert status == 200, (path, status, page)
-        items += page["items"]
-    return items
-
-
-def add_user(**account):
-    account_id = add("/accounts", **account)["id"]
-    return account_id, add(f"/accounts/{account_id}/token")["token"]
-
-
-def open_venue(tunings):
-    venue = add("/venues", name="Elm School")["id"]
-    starts_on = (TOMORROW - timedelta(days=2)).date().isoformat()
-    add("/contracts", venue_id=venue, starts_on=starts_on, ordinary_tunings=tunings, concert_tunings=0)
-    return venue, add_user(name="Ann", role="manager", venue_id=venue)[1]
-
-
-def add_piano(venue, name="Upright"):
-    room = add("/rooms", venue_id=venue, name=name)["id"]
-    return add("/pianos", room_id=room, name=name, **{"class": "ordinary"})["id"]
-
-
-def book(manager, piano, start, copy=0):
-    return call(manager, "POST", "/visits", {"piano_id": piano, "starts_at": start.isoformat()}, copy)
+from client import DISPATCHER, PORTS, TOMORROW
+from client import add, add_piano, add_user, book, call, every_page, open_venue, wait_until_serving
 
 
 def race(count, send):
     with ThreadPoolExecutor(count) as pool:
         replies = list(pool.map(send, range(count)))
     return Counter((status, reply.get("code")) for status, reply in replies)
-
-
-def wait_until_serving(copy):
-    for _ in range(600):
-        try:
-            if call(DISPATCHER, "GET", "/healthz", copy=copy)[0] == 200:
-                return
-        except OSError:
-            pass
-        time.sleep(0.1)
-    raise AssertionError("the server didn't start")
 
 
 def race_for_the_allowance():
