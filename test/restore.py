@@ -67,4 +67,35 @@ def restore_after_revoking_a_tuner():
         assert [status_of(tom), status_of(manager), status_of(renewed)] == [401, 401, 200]
 
 
+def restore_every_kind_of_token():
+    with serving():
+        venue, _ = open_venue(tunings=1)
+        roles = [{"role": "tuner"}, {"role": "manager", "venue_id": venue}, {"role": "dispatcher"}]
+        kept, revoked, replaced = ([add_user(name="Dee", **role) for role in roles] for _ in range(3))
+        assert follow_readme("Backing up") == 0
+        newcomers = [add_user(name="Eve", **role) for role in roles]
+        tokens = [token for _, token in kept + revoked + replaced + newcomers]
+        assert all(status_of(token) == 200 for token in tokens)
+        for account_id, _ in revoked:
+            assert call(DISPATCHER, "DELETE", f"/accounts/{account_id}/token")[0] == 204
+        tokens += [add(f"/accounts/{account_id}/token")["token"] for account_id, _ in replaced]
+
+    assert restore() == 0
+    with serving():
+        # These take the newcomers' ids, which mustn't bring their tokens back.
+        assert [add_user(name="Flo", **role)[0] for role in roles] == [account_id for account_id, _ in newcomers]
+        statuses = [status_of(token) for token in tokens]
+        assert statuses == [401] * 15, statuses
+
+
+def restore_a_backup_that_was_cut_short():
+    assert follow_readme("Backing up") == 0
+    backup = Path("rota.dump")
+    backup.write_bytes(backup.read_bytes()[:-50])
+    assert restore() != 0
+    assert psql("select to_regclass('account')") == ""
+
+
+restore_every_kind_of_token()
 restore_after_revoking_a_tuner()
+restore_a_backup_that_was_cut_short()
