@@ -28,6 +28,11 @@ These hold even when requests race:
 11. A refused move changes nothing: the visit keeps its time and its tuner.
 12. A visit that has been attended or canceled never moves.
 
+This holds if README.md's steps for restoring are followed:
+
+13. A restore ends every issued token. DISPATCHER_TOKEN still works, and a restart or an upgrade
+    ends none.
+
 ## Other rules
 - A visit's date is the local date on which it starts, even if it ends after midnight. It's fixed
   when the visit is booked or moved, so changing TIME_ZONE doesn't move it to another contract.
