@@ -114,6 +114,14 @@ pub fn add_contract(venue: Int, starts_on: Str, ordinary: Int, concert: Int) -> 
   dispatcher().post("/contracts", contract_terms(venue, starts_on, ordinary, concert))
 }
 
+pub fn tunings_terms(ordinary: Int, concert: Int) -> Text {
+  json.object().put("ordinary_tunings", ordinary).put("concert_tunings", concert).finish()
+}
+
+pub fn set_tunings(contract: Int, ordinary: Int, concert: Int) -> Reply {
+  dispatcher().put("/contracts/{contract}/tunings", tunings_terms(ordinary, concert))
+}
+
 // A time in March 2027, in UTC.
 pub fn march(day: Int, clock: Str) -> Text { "2027-03-{day.zero_pad(2)}T{clock}:00Z" }
 
