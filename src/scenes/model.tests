@@ -18,6 +18,7 @@ with Keys, keys.KeyChecks = helpers.fake_keys()
 type Hour = Int where 20 <= it <= 27
 type Hours = Int where 1 <= it <= 4
 type Length = Int where 0 <= it <= 8
+type Tunings = Int where 0 <= it <= 4
 type Pick = Int where 0 <= it <= 5  // counts back from the newest visit, window or spell
 type Tuner = Person where it.is_tuner
 
@@ -37,6 +38,7 @@ type Step =
   | remove_spell(Pick)
   | ask_free_tuners(Pick)
   | ask_free_times(Piano)
+  | correct(Contract, Tunings, Tunings)
 
 type Steps = List<Step> where it.size <= 24
 
@@ -207,6 +209,13 @@ fn World.take_step(edit self, step: Step) {
         == free.map(new => ShownTime { starts_at: moment_at(0) + 1m * new.first_minute() })
       if 0 < free.size < @rota.bookable(piano).size { @outcomes.add("some times withheld") }
     }
+    :correct(year, ordinary, concert) => {
+      reply = helpers.set_tunings(@contracts[Int(year)], ordinary, concert)
+      if @agrees(reply, 200, @rota.why_not_correct(year, ordinary, concert)) {
+        @rota.corrected[year] = (ordinary, concert)
+        @outcomes.add("corrected")
+      }
+    }
   }
 }
 
@@ -226,7 +235,13 @@ fn World.check_released(edit self, reply: Reply, tuner: Person) {
 
 // ## What the server shows
 
-data ShownContract is Json { ordinary_used: Int, concert_used: Int }
+data ShownContract is Json {
+  ordinary_tunings: Int,
+  ordinary_used: Int,
+  concert_tunings: Int,
+  concert_used: Int,
+}
+
 data ShownWindow is Json { id: Int }
 data ShownTuner is Json { name: Text }
 data ShownTime is Json { starts_at: Moment }
@@ -273,8 +288,10 @@ fn World.shown_visit(self, entry: Entry) -> ShownVisit {
 fn World.compare(self) {
   expect listed<ShownContract>(dispatcher(), "/contracts")
     == Contract.all.map(year => ShownContract {
-      ordinary_used: year.ordinary - @rota.left(year, false),
-      concert_used: year.concert - @rota.left(year, true),
+      ordinary_tunings: @rota.allowed(year, false),
+      ordinary_used: @rota.used(year, false),
+      concert_tunings: @rota.allowed(year, true),
+      concert_used: @rota.used(year, true),
     })
 
   expect listed<ShownVenue>(dispatcher(), "/reports/untuned")
@@ -457,6 +474,34 @@ test "moving visits meets each of its outcomes" {
     ] {
       expect world.outcomes.has("move refused: {reason}")
     }
+  })
+}
+
+fn night_of_mistakes(seed: Int) -> List<Step> {
+  var rng = random.new(u64(seed)), steps = List<Step>()
+  for now in 20..=26 {
+    steps.push(:wait(1))
+    for _ in 0..16 {
+      match rng.below(10) {
+        0 | 1 => steps.push(:correct(one_of(edit rng, Contract.all), rng.below(5), rng.below(3)))
+        else => steps.push(random_step(edit rng, now))
+      }
+    }
+  }
+
+  steps
+}
+
+test "the server agrees with the model while mistakes are put right" (seed: Seed) {
+  set_time_limit(5m)
+  with_server(() => { _ = play(night_of_mistakes(seed)) })
+}
+
+test "putting mistakes right meets each of its outcomes" {
+  set_time_limit(5m)
+  with_server(() => {
+    world = play(night_of_mistakes(0))
+    for outcome in ["corrected", "already_used"] { expect world.outcomes.has(outcome) }
   })
 }
 

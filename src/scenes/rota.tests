@@ -58,6 +58,7 @@ pub data Rota {
   windows: List<Window> = [],
   hours: Map<Person, (Int, Int)> = Map(),
   spells: List<Spell> = [],
+  corrected: Map<Contract, (Int, Int)> = Map(),
   now: Int,
 }
 
@@ -103,9 +104,17 @@ fn Rota.draws(self, contract: Contract) -> List<Entry> {
   @entries.filter(entry => entry.stage != :canceled and entry.contract() == some(contract))
 }
 
+pub fn Rota.allowed(self, contract: Contract, is_concert: Bool) -> Int {
+  (ordinary, concert) = @corrected.get(contract) else (contract.ordinary, contract.concert)
+  if is_concert { concert } else { ordinary }
+}
+
+pub fn Rota.used(self, contract: Contract, is_concert: Bool) -> Int {
+  @draws(contract).count(entry => entry.piano.is_concert == is_concert)
+}
+
 pub fn Rota.left(self, contract: Contract, is_concert: Bool) -> Int {
-  (if is_concert { contract.concert } else { contract.ordinary })
-    - @draws(contract).count(entry => entry.piano.is_concert == is_concert)
+  @allowed(contract, is_concert) - @used(contract, is_concert)
 }
 
 // ## Working time
@@ -225,6 +234,12 @@ pub fn Rota.why_not_withdraw(self, window: Window, by: Person) -> List<Text> {
   others = @windows.filter(other => other.id != window.id)
   pending = @entries.filter(entry => entry.stage is not :completed | :canceled)
   those_that_apply([("window_needed", pending.any(entry => not entry.has_its_quiet(others)))])
+}
+
+pub fn Rota.why_not_correct(self, contract: Contract, ordinary: Int, concert: Int) -> List<Text> {
+  those_that_apply([
+    ("already_used", ordinary < @used(contract, false) or concert < @used(contract, true)),
+  ])
 }
 
 // ## Who and what is free
