@@ -1,13 +1,11 @@
 # Notes
 
 ## Open questions
-- **May a visit move into a contract year that has no tuning left for it?** Here it may not. The
-  ticket says that a venue that has booked its last tuning can still move that visit, but rules 1 and
-  2 outrank that. So a move to a date under another contract gives the old one its tuning back and
-  draws on the new one, or gets `allowance_spent`. A date with no contract gets `no_contract`.
+None.
 
 ## What must always hold
-1. A venue never gets more tunings for a class of piano than its contract allows.
+1. A venue never has more tunings booked for a class of piano than its contract now allows, even when
+   requests race.
 2. A visit costs us one tuning, from the right class, under the contract in force on its date. If
    it's canceled, we get that one back, once.
 3. A concert piano is never booked unless the room is promised silent for the whole visit.
@@ -49,7 +47,9 @@ This holds if README.md's steps for restoring are followed:
 - A visit that nobody attends keeps its tuning until someone cancels it.
 - A `requested` or `assigned` visit can be moved by its venue's manager or the dispatcher, even once
   its time has passed. The new time has to be one that could be booked if the visit weren't there.
-- Naming the time that such a visit already has changes nothing, even if that time has passed, or
+- A visit can't move into a contract year that has no tuning left for it, which gets
+  `allowance_spent`. A date with no contract gets `no_contract`.
+- Naming the time that a waiting visit already has changes nothing, even if that time has passed, or
   TIME_ZONE or its tuner's working time has changed since.
 - A visit that the dispatcher moves keeps its tuner if they could be assigned it at the new time.
   Otherwise, and whenever a manager moves it, it goes back to `requested` with no tuner.
@@ -66,9 +66,10 @@ This holds if README.md's steps for restoring are followed:
   marks a piano `is_overdue` if it has such a visit under the current contract.
 - The report lists a venue if one of its untuned pianos is overdue, or could be covered by its
   allowance. `covers_all` says whether that's enough for all of them that aren't booked.
-- Apart from a tuner's hours, nothing that the dispatcher enters can be edited. A piano or a contract
-  can be deleted while it has no visit. A canceled visit counts, but not one that has moved to
-  another contract.
+- Of what the dispatcher enters, only a tuner's hours and a contract's tunings can be edited.
+- A contract's tunings can be corrected before it starts, or after it has ended.
+- A piano or a contract can be deleted while it has no visit. A canceled visit counts, but not one
+  that has moved to another contract.
 - A pitch is 20 to 20,000 Hz, with at most two decimal places. A correction replaces both readings.
 - A name has 1 to 200 characters, none of them NUL, and needn't be unique.
 - Any dispatcher can issue anyone's token, which ends that person's own. A token that a dispatcher

@@ -15,6 +15,7 @@ import ./venues { Venue }
 pub fn add_routes(edit router: http.Router<Login>) {
   router.query("GET /contracts", list_contracts)
   router.change("POST /contracts", add_contract)
+  router.change("PUT /contracts/:id/tunings", correct_tunings)
   router.change("DELETE /contracts/:id", remove_contract)
 }
 
@@ -87,6 +88,46 @@ fn add_contract(dispatcher: Dispatcher, edit tx: Tx, new: NewContract) -> Create
     """)
     else fail error.conflict("The venue has a contract in that year.", code: "contract_overlaps")
   Created(added)
+}
+
+data Tunings is Json { ordinary_tunings: Size, concert_tunings: Size }
+
+// Returns none if a class has already used more than that.
+fn Contract.with_tunings(self, new: Tunings) -> Contract? {
+  claim (result is none)
+    == (new.ordinary_tunings < @ordinary_used or new.concert_tunings < @concert_used)
+  claim if result is some(accepted) {
+    accepted == Contract {
+      ..self,
+      ordinary_tunings: new.ordinary_tunings,
+      concert_tunings: new.concert_tunings,
+    }
+  }
+
+  corrected = Contract {
+    ..self,
+    ordinary_tunings: new.ordinary_tunings,
+    concert_tunings: new.concert_tunings,
+  }
+
+  if corrected.left(:ordinary) < 0 or corrected.left(:concert) < 0 { none } else { corrected }
+}
+
+fn correct_tunings(
+  dispatcher: Dispatcher,
+  edit tx: Tx,
+  id: Id<Contracts>,
+  new: Tunings,
+) -> Contract {
+  current = error.found(tx.find<Contract>(with_use(access.as_person(dispatcher)), id))
+  corrected = current.with_tunings(new)
+    else fail error.conflict("More tunings than that have been used.", code: "already_used")
+  tx.must_change("""
+    update {access.all_contracts(dispatcher)}
+    set ordinary_tunings = {corrected.ordinary_tunings}, concert_tunings = {corrected.concert_tunings}
+    where id = {id}
+    """)
+  corrected
 }
 
 // This is for a contract that was entered by mistake.

@@ -43,6 +43,7 @@ fn set_up_venue(name: Str) -> Customer {
     _ = helpers.add_entry(tuner.id, kind, march(6, "09:00"), march(7, "09:00"))
   }
 
+  _ = helpers.set_tunings(hall.contract, 7, 3)
   _ = helpers.set_hours(colleague.id, helpers.office_hours())
   _ = hall.manager.get("/pianos/{hall.upright}/free-times?from=2027-03-08&to=2027-03-08")
 
@@ -60,7 +61,7 @@ fn set_up_venue(name: Str) -> Customer {
       "POST /venues",
       "POST /rooms",
       "POST DELETE /pianos/*",
-      "POST DELETE /contracts/*",
+      "POST PUT DELETE /contracts/*",
     ],
     never_changes: [([hall.manager, dispatcher(), colleague.client], readings)],
     leavers: [

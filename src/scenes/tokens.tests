@@ -67,6 +67,7 @@ fn set_up_requests() -> List<(Int, Text, Text)> {
     (dee, "POST /pianos", "\{\"room_id\":{hall.foyer},\"name\":\"U1\",\"class\":\"ordinary\"}"),
     (dee, "DELETE /pianos/{spare}", empty),
     (dee, "POST /contracts", contract_terms(hall.venue, "2029-01-01", 1, 1)),
+    (dee, "PUT /contracts/{renewal}/tunings", helpers.tunings_terms(2, 2)),
     (dee, "DELETE /contracts/{renewal}", empty),
     (dee, "PUT /visits/{later}/tuner", "\{\"tuner_id\":{una.id}}"),
     (dee, "PUT /tuners/{una.id}/hours", helpers.hours_terms(helpers.office_hours())),
