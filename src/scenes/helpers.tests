@@ -213,6 +213,18 @@ pub fn record(client: TestClient, visit: Int, before: Str = "437.5", after: Str 
   client.put("/visits/{visit}/readings", "\{\"pitch_before\":{before},\"pitch_after\":{after}}")
 }
 
+// Books the upright for that time on March 1, waits until then, and has the tuner record 438 and 440.
+pub fn Hall.tune_at(self, clock: Str, tuner: User) -> Int {
+  id = book(@manager, @upright, march(1, clock)).int_at("id")
+  _ = assign(id, tuner.id)
+  set_clock(march(1, clock))
+  _ = check_in(tuner.client, id)
+  expect record(tuner.client, id, "438", "440").status() == 200
+  id
+}
+
+pub fn void(client: TestClient, visit: Int) -> Reply { client.post("/visits/{visit}/void", "") }
+
 pub fn report(query: Str = "") -> Reply { dispatcher().get("/reports/untuned{query}") }
 
 // Each shift is written like "mon 09:00 17:00".
