@@ -213,7 +213,8 @@ pub fn record(client: TestClient, visit: Int, before: Str = "437.5", after: Str 
   client.put("/visits/{visit}/readings", "\{\"pitch_before\":{before},\"pitch_after\":{after}}")
 }
 
-// Books the upright for that time on March 1, waits until then, and has the tuner record 438 and 440.
+// Books the upright for that time on March 1, waits until then, and has the tuner record 438
+// and 440.
 pub fn Hall.tune_at(self, clock: Str, tuner: User) -> Int {
   id = book(@manager, @upright, march(1, clock)).int_at("id")
   _ = assign(id, tuner.id)

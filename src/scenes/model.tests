@@ -39,6 +39,7 @@ type Step =
   | ask_free_tuners(Pick)
   | ask_free_times(Piano)
   | correct(Contract, Tunings, Tunings)
+  | void(Pick, Person)
 
 type Steps = List<Step> where it.size <= 24
 
@@ -214,6 +215,14 @@ fn World.take_step(edit self, step: Step) {
       if @agrees(reply, 200, @rota.why_not_correct(year, ordinary, concert)) {
         @rota.corrected[year] = (ordinary, concert)
         @outcomes.add("corrected")
+      }
+    }
+    :void(pick, by) => {
+      i = index_of(pick, @rota.entries.size) else return
+      entry = @rota.entries[i]
+      if @agrees(helpers.void(@client(by), entry.id), 200, rota.why_not_void(entry, by)) {
+        @rota.entries[i].stage = :canceled
+        @outcomes.add("voided")
       }
     }
   }
@@ -480,10 +489,17 @@ test "moving visits meets each of its outcomes" {
 fn night_of_mistakes(seed: Int) -> List<Step> {
   var rng = random.new(u64(seed)), steps = List<Step>()
   for now in 20..=26 {
-    steps.push(:wait(1))
-    for _ in 0..16 {
+    // By chance alone, too few visits are completed for a void to find one.
+    steps += [:book(one_of(edit rng, Piano.all), now), :wait(1)]
+    steps += [
+      :assign(0, one_of(edit rng, [Person.tom, :una])),
+      :check_in(0, none),
+      :record(0, none),
+    ]
+    for _ in 0..14 {
       match rng.below(10) {
         0 | 1 => steps.push(:correct(one_of(edit rng, Contract.all), rng.below(5), rng.below(3)))
+        2 => steps += [:void(0, one_of(edit rng, Person.all)), :void(rng.below(3), :dispatcher)]
         else => steps.push(random_step(edit rng, now))
       }
     }
@@ -501,7 +517,9 @@ test "putting mistakes right meets each of its outcomes" {
   set_time_limit(5m)
   with_server(() => {
     world = play(night_of_mistakes(0))
-    for outcome in ["corrected", "already_used"] { expect world.outcomes.has(outcome) }
+    for outcome in ["corrected", "already_used", "voided", "not_completed"] {
+      expect world.outcomes.has(outcome)
+    }
   })
 }
 

@@ -219,6 +219,14 @@ pub fn why_not_cancel(entry: Entry, by: Person) -> List<Text> {
   ])
 }
 
+pub fn why_not_void(entry: Entry, by: Person) -> List<Text> {
+  if by != :dispatcher { return ["403"] }
+  those_that_apply([
+    ("not_completed", entry.stage is :requested | :assigned | :attended),
+    ("already_canceled", entry.stage == :canceled),
+  ])
+}
+
 pub fn Rota.why_not_move(self, entry: Entry, by: Person, hour: Int) -> List<Text> {
   if not by.sees(entry) { return ["404"] }
   if by.is_tuner { return ["403"] }
