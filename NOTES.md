@@ -31,6 +31,10 @@ This holds if README.md's steps for restoring are followed:
 13. A restore ends every issued token. DISPATCHER_TOKEN still works, and a restart or an upgrade
     ends none.
 
+These hold even when requests race:
+
+14. Only the dispatcher's void gives back a completed visit's tuning, and only once.
+
 ## Other rules
 - A visit's date is the local date on which it starts, even if it ends after midnight. It's fixed
   when the visit is booked or moved, so changing TIME_ZONE doesn't move it to another contract.
@@ -45,6 +49,8 @@ This holds if README.md's steps for restoring are followed:
 - There's no deadline for assigning a visit, checking in or recording readings. Until the check-in
   its venue can cancel it and get the tuning back, however late that is.
 - A visit that nobody attends keeps its tuning until someone cancels it.
+- There's no deadline for a void, and it can't be undone. The tuning goes back to the contract that
+  paid for it, even if that has ended.
 - A `requested` or `assigned` visit can be moved by its venue's manager or the dispatcher, even once
   its time has passed. The new time has to be one that could be booked if the visit weren't there.
 - A visit can't move into a contract year that has no tuning left for it, which gets

@@ -272,5 +272,31 @@ pub Migrations is db.Schema {
         """,
     ),
     db_rules.drop("booking_is_final"),
+    // A completed visit can now be voided, which cancels it with the readings that it had. That's
+    // the only way for a canceled visit to have any.
+    db_rules.on_update(
+      "readings_change_by_recording",
+      "visit",
+      """
+        new.status = 'completed'
+        or (new.pitch_before is not distinct from old.pitch_before
+          and new.pitch_after is not distinct from old.pitch_after)
+        """,
+    ),
+    // `status_moves_forward_or_is_released` still refuses every other change to an ending.
+    db_rules.drop("endings_are_final"),
+    db.step(
+      "keep_voided_readings",
+      """
+        alter table visit
+          drop constraint fits_its_status,
+          add constraint fits_its_status check (
+            status in ('requested', 'assigned', 'attended', 'completed', 'canceled')
+            and (status = 'canceled' or (tuner_id is null) = (status = 'requested'))
+            and (status = 'canceled' or (pitch_before is not null) = (status = 'completed'))
+            and (pitch_after is null) = (pitch_before is null)) not valid
+        """,
+    ),
+    db.step("validate_visit_status", "alter table visit validate constraint fits_its_status"),
   ]
 }

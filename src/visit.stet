@@ -55,13 +55,22 @@ pub data Readings is Json { pitch_before: Pitch, pitch_after: Pitch }
 // tuner could be assigned it then.
 pub data Move { booked: Booking, utc_offset: Duration, is_tuner_free: Bool }
 
-// `stay` is a move to the time that it already has.
-pub type Action = assign(Int) | release | check_in | record(Readings) | cancel | stay | move(Move)
+// `void` cancels a completed visit. `stay` is a move to the time that it already has.
+pub type Action =
+  | assign(Int)
+  | release
+  | check_in
+  | record(Readings)
+  | cancel
+  | void
+  | stay
+  | move(Move)
 
 pub table Refusal   | http_status: u16 | message: error.Sentence {
   not_allowed       | 403              | "You may not do that to this visit."
   not_started       | 409              | "The visit hasn't started yet."
   not_attended      | 409              | "Check in before you record readings."
+  not_completed     | 409              | "Only a completed visit can be voided."
   already_attended  | 409              | "The tuner has already checked in."
   already_completed | 409              | "The visit has been completed."
   already_canceled  | 409              | "The visit has been canceled."
@@ -178,12 +187,25 @@ pub fn Visit.after(self, by: Job, action: Action, now: Moment) -> Visit fails Re
 
   claim if succeeds and @status == :attended { result.status is :attended | :completed | :canceled }
 
-  // A tuning that was given back is never drawn again, and one that was done is never given back.
+  // A tuning that was given back is never drawn again, and only the dispatcher's void gives back
+  // one that was done.
   claim if @status == :canceled { fails }
-  claim if succeeds and @status == :completed { result.status == :completed }
+  claim if succeeds and @status == :completed and result.status != :completed {
+    action == :void and by == :dispatcher
+  }
+
+  // They can void any completed visit, which keeps its tuner and readings.
+  claim if action == :void {
+    succeeds == (by == :dispatcher and @status == :completed)
+      and (fails or result == Visit { ..self, status: :canceled })
+  }
+
+  claim if action == :void and by == :dispatcher and @status != :completed {
+    if @status == :canceled { fails Refusal.already_canceled } else { fails Refusal.not_completed }
+  }
 
   // Only its own venue or the dispatcher can cancel it, and both can until the tuner checks in.
-  claim if succeeds and result.status == :canceled { action == :cancel and may_cancel }
+  claim if succeeds and result.status == :canceled { action is :cancel | :void and may_cancel }
   claim if action == :cancel and is_waiting and may_cancel {
     succeeds and result.status == :canceled
   }
@@ -212,7 +234,7 @@ pub fn Visit.after(self, by: Job, action: Action, now: Moment) -> Visit fails Re
       pitch_before: given.pitch_before,
       pitch_after: given.pitch_after,
     }
-    :cancel => Visit { ..self, status: :canceled }
+    :cancel | :void => Visit { ..self, status: :canceled }
     :stay => self
     :move(to) if by == :dispatcher and to.is_tuner_free => @moved(to)
     :move(to) => Visit { ..@moved(to), status: :requested, tuner_id: none }
@@ -232,7 +254,7 @@ fn Visit.moved(self, to: Move) -> Visit {
 
 fn Visit.allows(self, by: Job, action: Action) -> Bool {
   match by {
-    :dispatcher => action is :assign(_) | :release | :cancel | :stay | :move(_)
+    :dispatcher => action is :assign(_) | :release | :cancel | :void | :stay | :move(_)
     :manager(venue_id) => venue_id == @venue_id and action is :cancel | :stay | :move(_)
     :tuner(id) => @tuner_id == some(id) and action is :check_in | :record(_)
   }
@@ -242,10 +264,13 @@ fn Visit.allows(self, by: Job, action: Action) -> Bool {
 // done.
 table refusal_at_stage(status: Status, action: Action, by: Job) -> Refusal? {
   :requested or :assigned | :record(_) | _           => :not_attended
+  :requested or :assigned | :void      | _           => :not_completed
   :requested or :assigned | _          | _           => none
   :attended or :completed | :record(_) | _           => none
   :attended               | :cancel    | :dispatcher => none
+  :attended               | :void      | _           => :not_completed
   :attended               | _          | _           => :already_attended
+  :completed              | :void      | _           => none
   :completed              | _          | _           => :already_completed
   :canceled               | _          | _           => :already_canceled
 }

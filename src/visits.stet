@@ -28,6 +28,7 @@ pub fn add_routes(edit router: http.Router<Login>) {
   router.change("POST /visits/:id/check-in", check_in)
   router.change("PUT /visits/:id/readings", record_readings)
   router.change("POST /visits/:id/cancel", cancel_visit)
+  router.change("POST /visits/:id/void", void_visit)
 }
 
 data Filter is http.Query {
@@ -364,6 +365,13 @@ fn cancel_visit(person: Person, edit tx: Tx, id: Int) -> Visit {
   claim if succeeds { result.status == :canceled }
 
   change_visit(person, edit tx, id, :cancel)
+}
+
+// This is for readings that were recorded by mistake.
+fn void_visit(dispatcher: Dispatcher, edit tx: Tx, id: Int) -> Visit {
+  claim if succeeds { result.status == :canceled }
+
+  change_visit(access.as_person(dispatcher), edit tx, id, :void)
 }
 
 // Every change to a booked visit goes through here.

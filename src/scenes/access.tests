@@ -24,15 +24,16 @@ fn set_up_venue(name: Str) -> Customer {
   _ = dispatcher().delete("/pianos/{add_piano(hall.foyer, "{name} mistake", :concert)}")
   _ = dispatcher().post("/accounts", `{"name":"Deputy","role":"dispatcher"}`)
   var visits = List<Int>()
-  for _ in 0..3 {
+  for _ in 0..4 {
     id = book(hall.manager, hall.upright, time.format(Clock.now() + 1m)).int_at("id")
     _ = assign(id, tuner.id)
     move_clock(2h)
     visits.push(id)
   }
 
-  for id in visits[..2] { _ = check_in(tuner.client, id) }
-  _ = record(tuner.client, visits[0])
+  for id in visits[..3] { _ = check_in(tuner.client, id) }
+  for id in visits[..2] { _ = record(tuner.client, id) }
+  _ = helpers.void(dispatcher(), visits[0])
   _ = cancel(hall.manager, book(hall.manager, hall.grand, march(3, "09:00")).int_at("id"))
   _ = assign(book(hall.manager, hall.grand, march(4, "09:00")).int_at("id"), colleague.id)
   waiting = book(hall.manager, hall.grand, march(5, "13:00")).int_at("id")
@@ -47,7 +48,7 @@ fn set_up_venue(name: Str) -> Customer {
   _ = helpers.set_hours(colleague.id, helpers.office_hours())
   _ = hall.manager.get("/pianos/{hall.upright}/free-times?from=2027-03-08&to=2027-03-08")
 
-  readings: Sql = "select id, pitch_before, pitch_after from visit where status = 'completed'"
+  readings: Sql = "select id, pitch_before, pitch_after from visit where pitch_before is not null"
   Customer {
     people: [hall.manager, tuner.client, colleague.client],
     staff: [dispatcher()],
@@ -55,6 +56,7 @@ fn set_up_venue(name: Str) -> Customer {
       "/accounts/*",
       "/reports/*",
       "/visits/:id/tuner",
+      "/visits/:id/void",
       "/visits/:id/free-tuners",
       "PUT /tuners/*",
       "POST DELETE /rota-entries/*",

@@ -65,7 +65,10 @@ test "the database refuses a write that breaks a rule" {
       "update visit set pitch_before = 440, pitch_after = 440 where id = {ids[1]}",
     )
     _ = cancel(hall.manager, ids[2])
-    expect_broken("endings_are_final", "update visit set status = 'requested' where id = {ids[3]}")
+    expect_broken(
+      "status_moves_forward",
+      "update visit set status = 'requested' where id = {ids[3]}",
+    )
   })
 }
 
@@ -308,5 +311,30 @@ test "the database lets a visit step back only from assigned to requested, with 
     _ = assign(id, tom)
     expect failure_of("update visit set status = 'attended'") is none
     expect_broken("attendance_is_final", release)
+  })
+}
+
+test "the database lets a canceled visit have only the readings that it was voided with" {
+  with_server(() => {
+    (hall, tom) = (open_hall(), add_tuner("tom").id)
+    _ = assign(book(hall.manager, hall.upright, march(2, "09:00")).int_at("id"), tom)
+    expect failure_of("update visit set status = 'attended'") is none
+    expect_broken(
+      "readings_change_by",
+      "update visit set status = 'canceled', pitch_before = 437, pitch_after = 440",
+    )
+    expect failure_of(
+      "update visit set status = 'completed', pitch_before = 437, pitch_after = 440"
+    ) is none
+    expect_broken(
+      "readings_change_by",
+      "update visit set status = 'canceled', pitch_before = null, pitch_after = null",
+    )
+    expect_broken("attendance_is_final", "update visit set status = 'canceled', tuner_id = null")
+
+    expect failure_of("update visit set status = 'canceled'") is none
+    expect_broken("readings_change_by", "update visit set pitch_after = 441")
+    expect_broken("tuner_changes_by", "update visit set tuner_id = null")
+    expect_broken("status_moves_forward", "update visit set status = 'completed'")
   })
 }

@@ -488,6 +488,7 @@ test "moving visits meets each of its outcomes" {
 
 fn night_of_mistakes(seed: Int) -> List<Step> {
   var rng = random.new(u64(seed)), steps = List<Step>()
+  steps += [:book(:spinet, 20), :void(0, :dispatcher)]
   for now in 20..=26 {
     // By chance alone, too few visits are completed for a void to find one.
     steps += [:book(one_of(edit rng, Piano.all), now), :wait(1)]

@@ -87,6 +87,7 @@ fn set_up_requests() -> List<(Int, Text, Text)> {
     (ann, "POST /visits/{later}/cancel", empty),
     (tom, "POST /visits/{due}/check-in", empty),
     (tom, "PUT /visits/{begun}/readings", `{"pitch_before":437,"pitch_after":440}`),
+    (dee, "POST /visits/{begun}/void", empty),
   ]
   for account in [dee, ann, tom] {
     for path in ["/venues", "/rooms", "/pianos", "/visits", "/visits/{due}"] {
