@@ -101,6 +101,10 @@ pub fn add_piano(room: Int, name: Str, class: Class) -> Int {
   dispatcher().post("/pianos", piano.finish()).int_at("id")
 }
 
+pub fn set_retired(piano: Int, is_retired: Bool) -> Reply {
+  dispatcher().put("/pianos/{piano}/retired", json.object().put("is_retired", is_retired).finish())
+}
+
 pub fn contract_terms(venue: Int, starts_on: Str, ordinary: Int, concert: Int) -> Text {
   json.object()
     .put("venue_id", venue)
