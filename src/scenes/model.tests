@@ -40,6 +40,8 @@ type Step =
   | ask_free_times(Piano)
   | correct(Contract, Tunings, Tunings)
   | void(Pick, Person)
+  | retire(Piano)
+  | bring_back(Piano)
 
 type Steps = List<Step> where it.size <= 24
 
@@ -225,6 +227,15 @@ fn World.take_step(edit self, step: Step) {
         @outcomes.add("voided")
       }
     }
+    :retire(piano) => {
+      if @agrees(helpers.set_retired(@pianos[Int(piano)], true), 200, @rota.why_not_retire(piano)) {
+        @rota.retired.add(piano)
+      }
+    }
+    :bring_back(piano) => {
+      expect helpers.set_retired(@pianos[Int(piano)], false).status() == 200
+      @rota.retired.retain(other => other != piano)
+    }
   }
 }
 
@@ -251,6 +262,7 @@ data ShownContract is Json {
   concert_used: Int,
 }
 
+data ShownRetirement is Json { is_retired: Bool }
 data ShownWindow is Json { id: Int }
 data ShownTuner is Json { name: Text }
 data ShownTime is Json { starts_at: Moment }
@@ -315,6 +327,9 @@ fn World.compare(self) {
         is_overdue: @rota.is_overdue(year, piano),
       }),
     })
+
+  expect listed<ShownRetirement>(dispatcher(), "/pianos")
+    == Piano.all.map(piano => ShownRetirement { is_retired: @rota.retired.has(piano) })
 
   expect listed<ShownWindow>(dispatcher(), "/quiet-windows")
     == @rota.windows
@@ -488,7 +503,7 @@ test "moving visits meets each of its outcomes" {
 
 fn night_of_mistakes(seed: Int) -> List<Step> {
   var rng = random.new(u64(seed)), steps = List<Step>()
-  steps += [:book(:spinet, 20), :void(0, :dispatcher)]
+  steps += [:book(:spinet, 20), :void(0, :dispatcher), :retire(:spinet)]
   for now in 20..=26 {
     // By chance alone, too few visits are completed for a void to find one.
     steps += [:book(one_of(edit rng, Piano.all), now), :wait(1)]
@@ -498,9 +513,12 @@ fn night_of_mistakes(seed: Int) -> List<Step> {
       :record(0, none),
     ]
     for _ in 0..14 {
-      match rng.below(10) {
+      piano = one_of(edit rng, Piano.all)
+      match rng.below(12) {
         0 | 1 => steps.push(:correct(one_of(edit rng, Contract.all), rng.below(5), rng.below(3)))
         2 => steps += [:void(0, one_of(edit rng, Person.all)), :void(rng.below(3), :dispatcher)]
+        3 => steps += [:retire(piano), :ask_free_times(piano)]
+        4 => steps.push(:bring_back(piano))
         else => steps.push(random_step(edit rng, now))
       }
     }
@@ -518,7 +536,9 @@ test "putting mistakes right meets each of its outcomes" {
   set_time_limit(5m)
   with_server(() => {
     world = play(night_of_mistakes(0))
-    for outcome in ["corrected", "already_used", "voided", "not_completed"] {
+    for outcome in [
+      "corrected", "already_used", "voided", "not_completed", "has_visits", "piano_retired",
+    ] {
       expect world.outcomes.has(outcome)
     }
   })

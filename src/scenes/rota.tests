@@ -59,6 +59,7 @@ pub data Rota {
   hours: Map<Person, (Int, Int)> = Map(),
   spells: List<Spell> = [],
   corrected: Map<Contract, (Int, Int)> = Map(),
+  retired: Set<Piano> = Set(),
   now: Int,
 }
 
@@ -166,6 +167,7 @@ fn those_that_apply(reasons: [(Str, Bool)]) -> List<Text> {
 }
 
 pub fn Rota.why_not_book(self, new: Entry) -> List<Text> {
+  if @retired.has(new.piano) { return ["piano_retired"] }
   contract = new.contract()
   those_that_apply([
     ("in_the_past", new.first_minute() <= @now * 60),
@@ -250,6 +252,11 @@ pub fn Rota.why_not_correct(self, contract: Contract, ordinary: Int, concert: In
   ])
 }
 
+pub fn Rota.why_not_retire(self, piano: Piano) -> List<Text> {
+  pending = @entries.filter(entry => entry.stage is :requested | :assigned | :attended)
+  those_that_apply([("has_visits", pending.any(entry => entry.piano == piano))])
+}
+
 // ## Who and what is free
 
 pub fn Rota.free_tuners(self, entry: Entry) -> List<Person> {
@@ -275,6 +282,7 @@ pub fn Rota.free_times(self, piano: Piano) -> List<Entry> {
 pub fn Rota.untuned(self, contract: Contract) -> List<Piano> {
   Piano.all.filter(piano => {
     piano.room.venue == contract.venue
+      and not @retired.has(piano)
       and not @draws(contract).any(entry => entry.piano == piano and entry.stage == :completed)
   })
 }
