@@ -34,6 +34,7 @@ This holds if README.md's steps for restoring are followed:
 These hold even when requests race:
 
 14. Only the dispatcher's void gives back a completed visit's tuning, and only once.
+15. A retired piano never has a visit that's still to be done.
 
 ## Other rules
 - A visit's date is the local date on which it starts, even if it ends after midnight. It's fixed
@@ -72,7 +73,8 @@ These hold even when requests race:
   marks a piano `is_overdue` if it has such a visit under the current contract.
 - The report lists a venue if one of its untuned pianos is overdue, or could be covered by its
   allowance. `covers_all` says whether that's enough for all of them that aren't booked.
-- Of what the dispatcher enters, only a tuner's hours and a contract's tunings can be edited.
+- Of what the dispatcher enters, only a tuner's hours, a contract's tunings and whether a piano is
+  retired can be edited.
 - A contract's tunings can be corrected before it starts, or after it has ended.
 - A piano or a contract can be deleted while it has no visit. A canceled visit counts, but not one
   that has moved to another contract.

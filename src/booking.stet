@@ -10,7 +10,13 @@ import ./periods { Period }
 import ./tuning { Class }
 
 // `day` is the local date on which it starts.
-pub data Request { piano_id: Id<Pianos>, class: Class, starts_at: Time, day: Date }
+pub data Request {
+  piano_id: Id<Pianos>,
+  class: Class,
+  is_retired: Bool,
+  starts_at: Time,
+  day: Date,
+}
 
 pub fn Request.period(self) -> Period {
   Period { starts_at: @starts_at, ends_at: @starts_at + @class.visit_length }
@@ -20,6 +26,7 @@ pub fn Request.period(self) -> Period {
 pub data Diary { contracts: List<Contract>, quiet: List<Period>, taken: List<Period> }
 
 pub table Refusal | message: error.Sentence {
+  piano_retired   | "That piano has been retired."
   in_the_past     | "That time has passed."
   no_contract     | "The venue has no contract in force on that date."
   allowance_spent | "The contract has no tunings left for that class of piano."
@@ -65,6 +72,9 @@ pub fn decide(request: Request, diary: Diary, now: Moment) -> Booking fails Refu
   claim if succeeds and request.class == :concert { is_silent }
   claim if succeeds { is_free and now <= request.starts_at }
 
+  // A retired piano is refused for that, whatever else is wrong, and no other is.
+  claim request.is_retired == (fails Refusal.piano_retired)
+
   // A refusal's reason is true.
   claim if fails Refusal.in_the_past { request.starts_at < now }
   claim if fails Refusal.no_contract {
@@ -82,6 +92,7 @@ pub fn decide(request: Request, diary: Diary, now: Moment) -> Booking fails Refu
 
   // Nothing else is refused.
   claim if now <= request.starts_at
+      and not request.is_retired
       and is_free
       and (is_silent or request.class == :ordinary)
       and (any contract in diary.contracts { is_in_force(contract, request.day) })
@@ -91,6 +102,7 @@ pub fn decide(request: Request, diary: Diary, now: Moment) -> Booking fails Refu
     succeeds
   }
 
+  if request.is_retired { fail Refusal.piano_retired }
   if request.starts_at < now { fail Refusal.in_the_past }
 
   contract = diary.contracts.first_where(year => year.starts_on <= request.day <= year.ends_on)

@@ -7,7 +7,13 @@ fn at(clock: Str) -> Moment {
 fn between(from: Str, until: Str) -> Period { Period { starts_at: at(from), ends_at: at(until) } }
 
 fn at_ten(class: Class) -> Request {
-  Request { piano_id: Id<Pianos>(1), class, starts_at: at("10:00"), day: date("2027-03-02") }
+  Request {
+    piano_id: Id<Pianos>(1),
+    class,
+    is_retired: false,
+    starts_at: at("10:00"),
+    day: date("2027-03-02"),
+  }
 }
 
 fn contract(id: Int, starts_on: Str, ends_on: Str) -> Contract {

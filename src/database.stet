@@ -298,5 +298,17 @@ pub Migrations is db.Schema {
         """,
     ),
     db.step("validate_visit_status", "alter table visit validate constraint fits_its_status"),
+    db.step(
+      "add_piano_is_retired",
+      "alter table piano add column is_retired boolean not null default false",
+    ),
+    db_rules.always(
+      "retired_piano_has_no_work",
+      "piano",
+      """
+        not is_retired or not exists (select 1 from visit
+          where visit.piano_id = piano.id and visit.status not in ('completed', 'canceled'))
+        """,
+    ),
   ]
 }

@@ -68,6 +68,7 @@ fn find_offers(
     Request {
       piano_id: piano.id,
       class: piano.class,
+      is_retired: piano.is_retired,
       starts_at: try Time.of(at),
       day: calendar.date_of(at),
     }

@@ -18,6 +18,7 @@ pub fn add_routes(edit router: http.Router<Login>) {
   router.change("POST /rooms", add_room)
   router.query("GET /pianos", list_pianos)
   router.change("POST /pianos", add_piano)
+  router.change("PUT /pianos/:id/retired", set_retired)
   router.change("DELETE /pianos/:id", remove_piano)
 }
 
@@ -45,6 +46,7 @@ pub data Piano is Json, Row {
   room_id: Id<Rooms>,
   name: Text,
   class: Class,
+  is_retired: Bool,
 }
 
 fn list_pianos(person: Person, edit tx: Tx, filter: AtVenue, paging: Paging) -> Page<Piano> {
@@ -61,6 +63,22 @@ fn add_piano(dispatcher: Dispatcher, edit tx: Tx, new: NewPiano) -> Created<Pian
     insert into {access.all_pianos(dispatcher)} (venue_id, room_id, name, class)
     values ({room.venue_id}, {room.id}, {new.name}, {new.class}) returning *
     """)))
+}
+
+data Retirement is Json { is_retired: Bool }
+
+// The rule retired_piano_has_no_work would refuse this too, but with no code.
+fn set_retired(dispatcher: Dispatcher, edit tx: Tx, id: Id<Pianos>, wanted: Retirement) -> Piano {
+  unfinished = access.all_visits(dispatcher).where("status not in ('completed', 'canceled')")
+  if wanted.is_retired
+      and tx.one<Int>("select id from {unfinished} where piano_id = {id} limit 1") is not none {
+    fail error.conflict("That piano has a visit that's still to be done.", code: "has_visits")
+  }
+
+  error.found(tx.execute_one<Piano>("""
+    update {access.all_pianos(dispatcher)} set is_retired = {wanted.is_retired}
+    where id = {id} returning *
+    """))
 }
 
 // This is for a piano that was entered by mistake.

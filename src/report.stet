@@ -17,9 +17,9 @@ pub fn add_routes(edit router: http.Router<Login>) {
   router.query("GET /reports/untuned", list_untuned)
 }
 
-// A piano that has no completed visit under its venue's current contract. If it `is_booked`, a
-// visit under that contract has already drawn its tuning. If it `is_overdue`, such a visit has
-// reached its end.
+// A piano that isn't retired, and has no completed visit under its venue's current contract. If it
+// `is_booked`, a visit under that contract has already drawn its tuning. If it `is_overdue`, such a
+// visit has reached its end.
 data UntunedPiano is Json, Row {
   id: Id<Pianos>,
   venue_id: Id<Venues>,
@@ -82,7 +82,7 @@ fn untuned_pianos(dispatcher: Dispatcher, today: Date, now: Moment) -> sql.Rows<
         and visit.status <> 'canceled' and visit.ends_at <= {now}) as is_overdue
     from {access.all_pianos(dispatcher)}
     join {access.all_contracts(dispatcher)} on contract.venue_id = piano.venue_id
-    where {today} between contract.starts_on and contract.ends_on and not exists (
+    where {today} between contract.starts_on and contract.ends_on and not piano.is_retired and not exists (
       select 1 from {visits}
       where visit.piano_id = piano.id and visit.contract_id = contract.id
         and visit.status = 'completed')

@@ -83,6 +83,9 @@ fn request_visit(manager: Manager, edit tx: Tx, new: NewVisit) -> Created<Visit>
       })
   }
 
+  // That piano isn't retired.
+  claim before add_visit(_, _, piano, _) { not piano.is_retired }
+
   // It's decided on the diary that was read for it, and by the clock.
   claim before booking.decide(request, diary, now) {
     (any read_diary(_, _, _, asked, _) returned stored { asked == request and stored == diary })
@@ -100,6 +103,7 @@ fn decide_time(person: Person, edit tx: Tx, piano: Piano, starts_at: Time, moved
   claim if succeeds {
     result.request.piano_id == piano.id
       and result.request.class == piano.class
+      and not piano.is_retired
       and result.request.starts_at == starts_at
       and (any calendar.date_of(at) returned day { at == starts_at and day == result.request.day })
       and (any booking.decide(_, _, _) returned decided { decided == result })
@@ -112,11 +116,14 @@ fn decide_time(person: Person, edit tx: Tx, piano: Piano, starts_at: Time, moved
   }
 
   day = calendar.date_of(starts_at)
+  request = Request {
+    piano_id: piano.id,
+    class: piano.class,
+    is_retired: piano.is_retired,
+    starts_at,
+    day,
+  }
 
-  // West of Greenwich the year 1 begins in the year 0, which Postgres can't be asked about.
-  if day.year < 1 { fail refused(:in_the_past) }
-
-  request = Request { piano_id: piano.id, class: piano.class, starts_at, day }
   diary = read_diary(person, edit tx, piano, request, moved)
   booking.decide(request, diary, Clock.now()) catch reason { fail refused(reason) }
 }
@@ -125,6 +132,9 @@ fn refused(reason: Refusal) -> error.Error { error.conflict(reason.message, code
 
 // Reads only what bears on the request's time, so that other bookings seldom conflict with it.
 fn read_diary(person: Person, edit tx: Tx, piano: Piano, request: Request, moved: Int?) -> Diary {
+  // West of Greenwich the year 1 begins in the year 0, which Postgres can't be asked about.
+  if request.day.year < 1 { return Diary { contracts: [], quiet: [], taken: [] } }
+
   period = request.period()
   var visits = access.visible_visits(person)
   if moved is some(id) { visits = visits.where("id <> {id}") }

@@ -22,6 +22,7 @@ fn set_up_venue(name: Str) -> Customer {
   (colleague, leaver) = (add_tuner("{name} colleague"), add_manager("{name} leaver", hall.venue))
   _ = add_piano(hall.foyer, "{name} spare", :ordinary)
   _ = dispatcher().delete("/pianos/{add_piano(hall.foyer, "{name} mistake", :concert)}")
+  _ = helpers.set_retired(add_piano(hall.foyer, "{name} sold", :ordinary), true)
   _ = dispatcher().post("/accounts", `{"name":"Deputy","role":"dispatcher"}`)
   var visits = List<Int>()
   for _ in 0..4 {
@@ -62,7 +63,7 @@ fn set_up_venue(name: Str) -> Customer {
       "POST DELETE /rota-entries/*",
       "POST /venues",
       "POST /rooms",
-      "POST DELETE /pianos/*",
+      "POST PUT DELETE /pianos/*",
       "POST PUT DELETE /contracts/*",
     ],
     never_changes: [([hall.manager, dispatcher(), colleague.client], readings)],

@@ -289,6 +289,8 @@ test "a visit that the first release booked can still be worked on" {
     scenarios.move_clock(24h)
     _ = check_in(tom.client, 1)
     expect helpers.record(tom.client, 1).text_at("day") == "2027-03-01"
+    expect helpers.void(helpers.dispatcher(), 1).status() == 200
+    expect tom.client.get("/pianos").json_at("items.0.is_retired") == "false"
   })
 }
 
@@ -336,5 +338,17 @@ test "the database lets a canceled visit have only the readings that it was void
     expect_broken("readings_change_by", "update visit set pitch_after = 441")
     expect_broken("tuner_changes_by", "update visit set tuner_id = null")
     expect_broken("status_moves_forward", "update visit set status = 'completed'")
+  })
+}
+
+test "the database leaves a retired piano no visit that's still to be done" {
+  with_server(() => {
+    hall = open_hall()
+    id = book(hall.manager, hall.upright, march(2, "09:00")).int_at("id")
+    expect_broken("retired_piano", "update piano set is_retired = true")
+
+    _ = cancel(hall.manager, id)
+    expect failure_of("update piano set is_retired = true") is none
+    expect_broken("retired_piano", another_visit("2027-03-03", march(3, "09:00"), 90m, 0h))
   })
 }

@@ -65,6 +65,7 @@ fn set_up_requests() -> List<(Int, Text, Text)> {
     (dee, "POST /venues", named("Elm")),
     (dee, "POST /rooms", "\{\"venue_id\":{hall.venue},\"name\":\"Gym\"}"),
     (dee, "POST /pianos", "\{\"room_id\":{hall.foyer},\"name\":\"U1\",\"class\":\"ordinary\"}"),
+    (dee, "PUT /pianos/{spare}/retired", `{"is_retired":true}`),
     (dee, "DELETE /pianos/{spare}", empty),
     (dee, "POST /contracts", contract_terms(hall.venue, "2029-01-01", 1, 1)),
     (dee, "PUT /contracts/{renewal}/tunings", helpers.tunings_terms(2, 2)),
