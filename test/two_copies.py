@@ -91,6 +91,43 @@ def race_moves_and_bookings_for_a_room():
         assert len([visit for visit in every_page(f"/visits?piano_id={piano}&") if visit not in before]) == 1
 
 
+def contract_of(venue):
+    return every_page(f"/contracts?venue_id={venue}&")[0]["id"]
+
+
+def set_tunings(contract, count):
+    tunings = {"ordinary_tunings": count, "concert_tunings": count}
+    return call(DISPATCHER, "PUT", f"/contracts/{contract}/tunings", tunings)
+
+
+def retire(piano):
+    return call(DISPATCHER, "PUT", f"/pianos/{piano}/retired", {"is_retired": True})
+
+
+def race_bookings_against_a_correction():
+    for bookers in [1, 1, 2, 7] * 10:
+        venue, manager = open_venue(tunings=1)
+        piano, contract = add_piano(venue), contract_of(venue)
+        outcomes = race(
+            bookers + 1,
+            lambda i: book(manager, piano, TOMORROW + timedelta(days=i), i + 1) if i < bookers else set_tunings(contract, 0),
+        )
+        booked = Counter({(201, None): 1, (409, "allowance_spent"): bookers - 1, (409, "already_used"): 1})
+        assert outcomes in [+booked, {(200, None): 1, (409, "allowance_spent"): bookers}], outcomes
+
+
+def race_bookings_against_a_retirement():
+    venue, manager = open_venue(tunings=1000)
+    for bookers in [1, 1, 2, 7] * 10:
+        piano = add_piano(venue)
+        outcomes = race(
+            bookers + 1,
+            lambda i: book(manager, piano, TOMORROW + timedelta(days=i), i + 1) if i < bookers else retire(piano),
+        )
+        booked = {(201, None): bookers, (409, "has_visits"): 1}
+        assert outcomes in [booked, {(200, None): 1, (409, "piano_retired"): bookers}], outcomes
+
+
 def plan_a_month_with_the_most_shifts():
     # These 1,400 shifts nearly fill a body. They last seven minutes each, and run from 00:00 to 23:20.
     def clock(minutes):
@@ -142,6 +179,11 @@ def tune_a_piano_with_the_largest_inputs():
     assert [piano["id"] for piano in listed["pianos"]] == pianos[1:]
     assert listed["ordinary_left"] == 2**56 - 1 and listed["covers_all"]
 
+    assert set_tunings(contract_of(venue), 2**56)[1]["concert_tunings"] == 2**56
+    assert set_tunings(contract_of(venue), 2**56 + 1)[0] == 400
+    assert call(DISPATCHER, "POST", f"/visits/{visit}/void")[1]["pitch_before"] == 436.25
+    assert retire(pianos[0])[1]["name"] == name
+
 
 servers = [
     subprocess.Popen(
@@ -158,6 +200,8 @@ try:
     race_for_travel_time()
     race_assignments_against_leave()
     race_moves_and_bookings_for_a_room()
+    race_bookings_against_a_correction()
+    race_bookings_against_a_retirement()
     plan_a_month_with_the_most_shifts()
     tune_a_piano_with_the_largest_inputs()
 finally:
