@@ -9,6 +9,7 @@ import server/row_ids { Id }
 import server/verbs { Verbs }
 import ./access { Contracts, Dispatcher, Login, Person, Venues, Visits }
 import ./inputs { AtVenue, Paging }
+import ./statuses
 import ./tuning { Class }
 import ./venues { Venue }
 
@@ -49,8 +50,8 @@ pub fn with_use_by(person: Person, visits: sql.Rows<Visits>) -> sql.Rows<Contrac
     select contract.*, used.* from {access.visible_contracts(person)}, lateral (
       select count(*) filter (where class = 'ordinary') as ordinary_used,
         count(*) filter (where class = 'concert') as concert_used
-      from {visits}
-      where visit.contract_id = contract.id and visit.status <> 'canceled') used
+      from {statuses.standing(visits)}
+      where visit.contract_id = contract.id) used
     """
 }
 

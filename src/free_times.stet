@@ -17,6 +17,7 @@ import ./periods { Period }
 import ./pianos { Piano }
 import ./roster
 import ./staffing { Appointment, Staff }
+import ./statuses
 
 pub fn add_routes(edit router: http.Router<Login>) {
   router.query("GET /pianos/:id/free-times", list_free_times)
@@ -126,9 +127,8 @@ fn read_diary(person: Person, edit tx: Tx, piano: Piano, span: Period) -> Diary 
       where room_id = {piano.room_id} and ends_at > {span.starts_at} and starts_at < {span.ends_at}
       """),
     taken: tx.all<Period>("""
-      select starts_at, ends_at from {access.visible_visits(person)}
-      where room_id = {piano.room_id} and status <> 'canceled'
-        and ends_at > {span.starts_at} and starts_at < {span.ends_at}
+      select starts_at, ends_at from {statuses.standing(access.visible_visits(person))}
+      where room_id = {piano.room_id} and ends_at > {span.starts_at} and starts_at < {span.ends_at}
       """),
   }
 }

@@ -10,6 +10,7 @@ import server/row_ids { Id }
 import server/verbs { Verbs }
 import ./access { Dispatcher, Login, Person, Pianos, Rooms, Venues }
 import ./inputs { AtVenue, Name, Paging }
+import ./statuses
 import ./tuning { Class }
 import ./venues { Venue }
 
@@ -69,7 +70,7 @@ data Retirement is Json { is_retired: Bool }
 
 // The rule retired_piano_has_no_work would refuse this too, but with no code.
 fn set_retired(dispatcher: Dispatcher, edit tx: Tx, id: Id<Pianos>, wanted: Retirement) -> Piano {
-  unfinished = access.all_visits(dispatcher).where("status not in ('completed', 'canceled')")
+  unfinished = statuses.still_to_do(access.all_visits(dispatcher))
   if wanted.is_retired
       and tx.one<Int>("select id from {unfinished} where piano_id = {id} limit 1") is not none {
     fail error.conflict("That piano has a visit that's still to be done.", code: "has_visits")

@@ -11,6 +11,7 @@ import ./access { Login, Manager, Person, Rooms }
 import ./ids
 import ./inputs { Paging, Time }
 import ./pianos { Room }
+import ./statuses
 
 pub fn add_routes(edit router: http.Router<Login>) {
   router.query("GET /quiet-windows", list_windows)
@@ -53,9 +54,9 @@ fn withdraw_window(manager: Manager, edit tx: Tx, id: Int) {
   gone =
     error.found(tx.execute_one<QuietWindow>("delete from {windows} where id = {id} returning *"))
   disturbed = tx.one<Int>("""
-    select id from {access.visible_visits(manager.person())}
+    select id from {statuses.still_to_do(access.visible_visits(manager.person()))}
     where room_id = {gone.room_id} and ends_at > {gone.starts_at} and ends_at <= {gone.ends_at}
-      and class = 'concert' and status not in ('completed', 'canceled')
+      and class = 'concert'
       and not exists (select 1 from {windows} quiet where quiet.room_id = visit.room_id
         and quiet.starts_at <= visit.starts_at and visit.ends_at <= quiet.ends_at)
     limit 1

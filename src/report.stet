@@ -11,6 +11,7 @@ import ./access { Contracts, Dispatcher, Login, Pianos, Rooms, Venues }
 import ./calendar
 import ./contracts { Contract }
 import ./inputs { Paging }
+import ./statuses
 import ./tuning { Class }
 
 pub fn add_routes(edit router: http.Router<Login>) {
@@ -18,8 +19,8 @@ pub fn add_routes(edit router: http.Router<Login>) {
 }
 
 // A piano that isn't retired, and has no completed visit under its venue's current contract. If it
-// `is_booked`, a visit under that contract has already drawn its tuning. If it `is_overdue`, such a
-// visit has reached its end.
+// `is_booked`, a visit that's still to be done has already drawn its tuning from that contract. If
+// it `is_overdue`, such a visit has reached its end.
 data UntunedPiano is Json, Row {
   id: Id<Pianos>,
   venue_id: Id<Venues>,
@@ -72,20 +73,20 @@ fn list_untuned(dispatcher: Dispatcher, edit tx: Tx, paging: Paging) -> Page<Unt
 
 fn untuned_pianos(dispatcher: Dispatcher, today: Date, now: Moment) -> sql.Rows<UntunedPiano> {
   visits = access.all_visits(dispatcher)
+  booked = statuses.still_to_do(visits)
+  overdue = booked.where("ends_at <= {now}")
+
+  // The visit is for this piano, under the current contract.
+  is_for_it: sql.Fragment<UntunedPiano> =
+    "visit.piano_id = piano.id and visit.contract_id = contract.id"
   """
-    select piano.*, exists (
-      select 1 from {visits}
-      where visit.piano_id = piano.id and visit.contract_id = contract.id
-        and visit.status <> 'canceled') as is_booked, exists (
-      select 1 from {visits}
-      where visit.piano_id = piano.id and visit.contract_id = contract.id
-        and visit.status <> 'canceled' and visit.ends_at <= {now}) as is_overdue
+    select piano.*,
+      exists (select 1 from {booked} where {is_for_it}) as is_booked,
+      exists (select 1 from {overdue} where {is_for_it}) as is_overdue
     from {access.all_pianos(dispatcher)}
     join {access.all_contracts(dispatcher)} on contract.venue_id = piano.venue_id
-    where {today} between contract.starts_on and contract.ends_on and not piano.is_retired and not exists (
-      select 1 from {visits}
-      where visit.piano_id = piano.id and visit.contract_id = contract.id
-        and visit.status = 'completed')
+    where {today} between contract.starts_on and contract.ends_on and not piano.is_retired
+      and not exists (select 1 from {statuses.completed(visits)} where {is_for_it})
     """
 }
 

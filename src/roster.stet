@@ -9,6 +9,7 @@ import ./calendar { DayPart }
 import ./hours { Shift }
 import ./periods { Period }
 import ./staffing { Appointment, Staff, Travel, Tuner }
+import ./statuses
 import ./working_time { Entry, WorkingTime }
 
 pub fn travel_from_settings() -> Travel {
@@ -93,7 +94,7 @@ pub fn read_staff(edit tx: Tx, rota: Rota, span: Period) -> Staff {
   Staff {
     tuners: read_tuners(edit tx, rota, ids, span),
     requested: tx.all<Appointment>("""
-      select venue_id, starts_at, ends_at from {visits_near(rota, span)} where status = 'requested'
+      select venue_id, starts_at, ends_at from {statuses.requested(visits_near(rota, span))}
       """),
     travel: travel(),
   }
@@ -102,5 +103,5 @@ pub fn read_staff(edit tx: Tx, rota: Rota, span: Period) -> Staff {
 // Those that could clash with a visit inside `span`.
 fn visits_near(rota: Rota, span: Period) -> sql.Rows<access.Visits> {
   (from, until) = (span.starts_at - travel().time, span.ends_at + travel().time)
-  rota.visits.where("status <> 'canceled' and ends_at > {from} and starts_at < {until}")
+  statuses.standing(rota.visits).where("ends_at > {from} and starts_at < {until}")
 }

@@ -16,6 +16,7 @@ import ./periods { Period }
 import ./pianos { Piano }
 import ./roster
 import ./staffing { Tuner }
+import ./statuses
 import ./visit { Action, Move, Readings, Status, Visit }
 
 pub fn add_routes(edit router: http.Router<Login>) {
@@ -149,9 +150,8 @@ fn read_diary(person: Person, edit tx: Tx, piano: Piano, request: Request, moved
       limit 1
       """),
     taken: tx.all<Period>("""
-      select starts_at, ends_at from {visits}
-      where room_id = {piano.room_id} and status <> 'canceled'
-        and ends_at > {period.starts_at} and starts_at < {period.ends_at}
+      select starts_at, ends_at from {statuses.standing(visits)}
+      where room_id = {piano.room_id} and ends_at > {period.starts_at} and starts_at < {period.ends_at}
       """),
   }
 }
@@ -330,8 +330,8 @@ fn list_free_tuners(
 // start.
 pub fn release_off_duty(dispatcher: Dispatcher, edit tx: Tx, tuner_id: Int) -> List<Int> {
   assigned = tx.all<Visit>("""
-    select * from {access.all_visits(dispatcher)}
-    where tuner_id = {tuner_id} and status = 'assigned' and ends_at > {Clock.now()}
+    select * from {statuses.assigned(access.all_visits(dispatcher))}
+    where tuner_id = {tuner_id} and ends_at > {Clock.now()}
     order by starts_at
     """)
   (first, last) = (assigned.first() else return [], assigned[assigned.size - 1])
