@@ -11,13 +11,12 @@ import server/verbs { Verbs }
 import ./access { Login, Person, Pianos, Rota, Venues }
 import ./booking { Diary, Request }
 import ./calendar
-import ./contracts { Contract }
+import ./diaries
 import ./inputs { Paging, Time }
 import ./periods { Period }
 import ./pianos { Piano }
 import ./roster
 import ./staffing { Appointment, Staff }
-import ./statuses
 
 pub fn add_routes(edit router: http.Router<Login>) {
   router.query("GET /pianos/:id/free-times", list_free_times)
@@ -64,20 +63,11 @@ fn find_offers(
 ) -> List<Period> {
   now = Clock.now()
 
-  // A booking can only name a Time, and Postgres can't be asked about every date that has passed.
-  requests = starts.filter(at => at >= now).filter_map(at => {
-    Request {
-      piano_id: piano.id,
-      class: piano.class,
-      is_retired: piano.is_retired,
-      starts_at: try Time.of(at),
-      day: calendar.date_of(at),
-    }
-  })
-
-  (first, last) = (requests.first() else return [], requests[requests.size - 1])
-  span = Period { starts_at: first.starts_at, ends_at: last.period().ends_at }
-  diary = read_diary(person, edit tx, piano, span)
+  // The times that have passed would be refused, so leaving them out only saves work.
+  requests =
+    starts.filter(at => at >= now).filter_map(at => diaries.request_for(piano, try Time.of(at)))
+  span = diaries.span_of(requests) else return []
+  diary = diaries.read(person, edit tx, piano, requests, moved: none)
   staff = roster.read_staff(edit tx, rota, span)
   requests.filter_map(request => {
     // A large firm's month can take longer than a request may compute without a break.
@@ -111,24 +101,5 @@ fn offer(
     booked.period
   } else {
     none
-  }
-}
-
-// All that bears on booking the piano for a visit inside `span`.
-fn read_diary(person: Person, edit tx: Tx, piano: Piano, span: Period) -> Diary {
-  Diary {
-    contracts: tx.all<Contract>("""
-      select * from {contracts.with_use(person)} contract
-      where venue_id = {piano.venue_id}
-        and ends_on >= {calendar.date_of(span.starts_at)} and starts_on <= {calendar.date_of(span.ends_at)}
-      """),
-    quiet: tx.all<Period>("""
-      select starts_at, ends_at from {access.visible_windows(person)}
-      where room_id = {piano.room_id} and ends_at > {span.starts_at} and starts_at < {span.ends_at}
-      """),
-    taken: tx.all<Period>("""
-      select starts_at, ends_at from {statuses.standing(access.visible_visits(person))}
-      where room_id = {piano.room_id} and ends_at > {span.starts_at} and starts_at < {span.ends_at}
-      """),
   }
 }

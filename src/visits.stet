@@ -7,9 +7,9 @@ import server/http { Created }
 import server/row_ids { Id }
 import server/verbs { Verbs }
 import ./access { Dispatcher, Login, Manager, Person, Pianos, Venues, Visits }
-import ./booking { Booking, Diary, Refusal, Request }
+import ./booking { Booking, Refusal }
 import ./calendar
-import ./contracts { Contract }
+import ./diaries
 import ./ids
 import ./inputs { Paging, Time }
 import ./periods { Period }
@@ -63,34 +63,15 @@ fn request_visit(manager: Manager, edit tx: Tx, new: NewVisit) -> Created<Visit>
     any add_visit(_, _, _, _) returned added { added == result.value }
   }
 
-  // It's what `decide` allowed, from the diary of that same piano.
-  claim before add_visit(_, _, piano, booked) {
-    (any booking.decide(_, _, _) returned decided { decided == booked })
-      and (every read_diary(_, _, subject, _, moved) returned _ {
-        subject == piano and moved is none
-      })
-  }
-
-  // It's in the class of the piano that was asked for, at that time, and on that time's date.
+  // It's what `decide_time` allowed for the piano and time that were asked for, with every other
+  // visit counted. That function's claims say the rest.
   claim before add_visit(_, _, piano, booked) {
     (any Tx.find<Piano, sql.Rows<Pianos>, Id<Pianos>>(_, _, id) returned found {
       id == new.piano_id and found == some(piano)
     })
-      and booked.request.piano_id == piano.id
-      and booked.request.class == piano.class
-      and booked.request.starts_at == new.starts_at
-      and (any calendar.date_of(at) returned day {
-        at == new.starts_at and day == booked.request.day
+      and (any decide_time(_, _, subject, at, moved) returned decided {
+        subject == piano and at == new.starts_at and moved is none and decided == booked
       })
-  }
-
-  // That piano isn't retired.
-  claim before add_visit(_, _, piano, _) { not piano.is_retired }
-
-  // It's decided on the diary that was read for it, and by the clock.
-  claim before booking.decide(request, diary, now) {
-    (any read_diary(_, _, _, asked, _) returned stored { asked == request and stored == diary })
-      and last Clock.now returned now
   }
 
   piano = error.found(tx.find<Piano>(access.visible_pianos(manager.person()), new.piano_id))
@@ -98,7 +79,7 @@ fn request_visit(manager: Manager, edit tx: Tx, new: NewVisit) -> Created<Visit>
   Created(add_visit(manager, edit tx, piano, booked))
 }
 
-// A visit that's being `moved` isn't counted, so it takes up neither its room nor a tuning.
+// A visit that's being `moved` isn't counted against its own new time.
 fn decide_time(person: Person, edit tx: Tx, piano: Piano, starts_at: Time, moved: Int?) -> Booking {
   // It's what `decide` allowed for that piano and time, by the clock, on the diary that was read.
   claim if succeeds {
@@ -111,50 +92,17 @@ fn decide_time(person: Person, edit tx: Tx, piano: Piano, starts_at: Time, moved
   }
 
   claim before booking.decide(request, diary, now) {
-    (any read_diary(_, _, subject, asked, left_out) returned stored {
-      subject == piano and asked == request and left_out == moved and stored == diary
+    (any diaries.read(_, _, subject, asked, left_out) returned stored {
+      subject == piano and asked == [request] and left_out == moved and stored == diary
     }) and last Clock.now returned now
   }
 
-  day = calendar.date_of(starts_at)
-  request = Request {
-    piano_id: piano.id,
-    class: piano.class,
-    is_retired: piano.is_retired,
-    starts_at,
-    day,
-  }
-
-  diary = read_diary(person, edit tx, piano, request, moved)
+  request = diaries.request_for(piano, starts_at)
+  diary = diaries.read(person, edit tx, piano, [request], moved)
   booking.decide(request, diary, Clock.now()) catch reason { fail refused(reason) }
 }
 
 fn refused(reason: Refusal) -> error.Error { error.conflict(reason.message, code: "{reason}") }
-
-// Reads only what bears on the request's time, so that other bookings seldom conflict with it.
-fn read_diary(person: Person, edit tx: Tx, piano: Piano, request: Request, moved: Int?) -> Diary {
-  // West of Greenwich the year 1 begins in the year 0, which Postgres can't be asked about.
-  if request.day.year < 1 { return Diary { contracts: [], quiet: [], taken: [] } }
-
-  period = request.period()
-  var visits = access.visible_visits(person)
-  if moved is some(id) { visits = visits.where("id <> {id}") }
-  Diary {
-    contracts: tx.all<Contract>("""
-      select * from {contracts.with_use_by(person, visits)} contract
-      where venue_id = {piano.venue_id} and {request.day} between starts_on and ends_on
-      """),
-    quiet: tx.all<Period>("""
-      select starts_at, ends_at from {access.visible_windows(person)}
-      where room_id = {piano.room_id} and ends_at >= {period.ends_at} and starts_at <= {period.starts_at}
-      limit 1
-      """),
-    taken: tx.all<Period>("""
-      select starts_at, ends_at from {statuses.standing(visits)}
-      where room_id = {piano.room_id} and ends_at > {period.starts_at} and starts_at < {period.ends_at}
-      """),
-  }
-}
 
 // The row is itself the draw on the allowance, so there's no counter to keep in step with it. It
 // can only conflict with a visit that has taken the room since the diary was read.
