@@ -55,16 +55,8 @@ pub data Readings is Json { pitch_before: Pitch, pitch_after: Pitch }
 // tuner could be assigned it then.
 pub data Move { booked: Booking, utc_offset: Duration, is_tuner_free: Bool }
 
-// `void` cancels a completed visit. `stay` is a move to the time that it already has.
-pub type Action =
-  | assign(Int)
-  | release
-  | check_in
-  | record(Readings)
-  | cancel
-  | void
-  | stay
-  | move(Move)
+// `void` cancels a completed visit.
+pub type Action = assign(Int) | release | check_in | record(Readings) | cancel | void | move(Move)
 
 pub table Refusal   | http_status: u16 | message: error.Sentence {
   not_allowed       | 403              | "You may not do that to this visit."
@@ -97,15 +89,13 @@ pub fn Visit.after(self, by: Job, action: Action, now: Moment) -> Visit fails Re
 
   // Its own venue or the dispatcher can move it until the check-in. After that they're told why
   // not.
-  claim if action is :stay | :move(_) {
+  claim if action is :move(_) {
     succeeds == (may_move and is_waiting)
       and (may_move or fails Refusal.not_allowed)
       and (if may_move and @status == :attended { fails Refusal.already_attended })
       and (if may_move and @status == :completed { fails Refusal.already_completed })
       and (if may_move and @status == :canceled { fails Refusal.already_canceled })
   }
-
-  claim if succeeds and action == :stay { result == self }
 
   // It takes the time, date and contract that were booked, and keeps its tuner just if the
   // dispatcher moved it and they're free. Nothing else changes.
@@ -235,10 +225,22 @@ pub fn Visit.after(self, by: Job, action: Action, now: Moment) -> Visit fails Re
       pitch_after: given.pitch_after,
     }
     :cancel | :void => Visit { ..self, status: :canceled }
-    :stay => self
     :move(to) if by == :dispatcher and to.is_tuner_free => @moved(to)
     :move(to) => Visit { ..@moved(to), status: :requested, tuner_id: none }
   }
+}
+
+// This gives a move's refusal, as `after` would, without needing the new time.
+pub fn Visit.why_not_move(self, by: Job) -> Refusal? {
+  spec may_move = by == :dispatcher or by == :manager(@venue_id)
+  claim (result is none) == (may_move and @status is :requested | :assigned)
+  claim may_move or result == some(:not_allowed)
+  claim if may_move and @status == :attended { result == some(:already_attended) }
+  claim if may_move and @status == :completed { result == some(:already_completed) }
+  claim if may_move and @status == :canceled { result == some(:already_canceled) }
+
+  if by != :dispatcher and by != :manager(@venue_id) { return :not_allowed }
+  too_late(@status)
 }
 
 fn Visit.moved(self, to: Move) -> Visit {
@@ -254,8 +256,8 @@ fn Visit.moved(self, to: Move) -> Visit {
 
 fn Visit.allows(self, by: Job, action: Action) -> Bool {
   match by {
-    :dispatcher => action is :assign(_) | :release | :cancel | :void | :stay | :move(_)
-    :manager(venue_id) => venue_id == @venue_id and action is :cancel | :stay | :move(_)
+    :dispatcher => action is :assign(_) | :release | :cancel | :void | :move(_)
+    :manager(venue_id) => venue_id == @venue_id and action is :cancel | :move(_)
     :tuner(id) => @tuner_id == some(id) and action is :check_in | :record(_)
   }
 }
@@ -265,12 +267,16 @@ fn Visit.allows(self, by: Job, action: Action) -> Bool {
 table refusal_at_stage(status: Status, action: Action, by: Job) -> Refusal? {
   :requested or :assigned | :record(_) | _           => :not_attended
   :requested or :assigned | :void      | _           => :not_completed
-  :requested or :assigned | _          | _           => none
   :attended or :completed | :record(_) | _           => none
   :attended               | :cancel    | :dispatcher => none
   :attended               | :void      | _           => :not_completed
-  :attended               | _          | _           => :already_attended
   :completed              | :void      | _           => none
-  :completed              | _          | _           => :already_completed
-  :canceled               | _          | _           => :already_canceled
+  _                       | _          | _           => too_late(status)
+}
+
+table too_late(status: Status) -> Refusal? {
+  :requested or :assigned => none
+  :attended               => :already_attended
+  :completed              => :already_completed
+  :canceled               => :already_canceled
 }

@@ -123,23 +123,33 @@ data NewTime is Json { starts_at: Time }
 fn move_visit(person: Person, edit tx: Tx, id: Int, new: NewTime) -> Visit {
   claim if succeeds { result.starts_at == new.starts_at }
 
+  // It has to be a visit that the caller may move, even to name the time that it has. That then
+  // changes nothing.
+  claim if succeeds {
+    any find_movable(caller, _, sought) returned current {
+      caller.job == person.job
+        and sought == id
+        and (current.starts_at != new.starts_at or result == current)
+    }
+  }
+
   // Only this visit is changed, and only to what was decided for its piano, without counting it.
   claim before change_visit(caller, _, changed, action) {
     caller.job == person.job
       and changed == id
-      and (action == :stay
-        or action is :move(to) and any change_visit(_, _, _, _) returned current {
-          current.starts_at != new.starts_at
-            and (any Tx.find<Piano, sql.Rows<Pianos>, Id<Pianos>>(_, _, sought) returned found {
-              sought == current.piano_id
-                and any decide_time(_, _, piano, at, moved) returned booked {
-                  found == some(piano)
-                    and at == new.starts_at
-                    and moved == some(id)
-                    and booked == to.booked
-                }
-            })
-        })
+      and action is :move(to)
+      and any find_movable(_, _, visit_id) returned current {
+        visit_id == id
+          and current.starts_at != new.starts_at
+          and any Tx.find<Piano, sql.Rows<Pianos>, Id<Pianos>>(_, _, sought) returned found {
+            sought == current.piano_id and any decide_time(_, _, piano, at, moved) returned booked {
+              found == some(piano)
+                and at == new.starts_at
+                and moved == some(id)
+                and booked == to.booked
+            }
+          }
+      }
   }
 
   // For the dispatcher, its tuner counts as free just if they were found so for the new time.
@@ -148,13 +158,14 @@ fn move_visit(person: Person, edit tx: Tx, id: Int, new: NewTime) -> Visit {
       any can_keep_tuner(_, _, subject, period) returned is_free {
         is_free == to.is_tuner_free
           and period == to.booked.period
-          and any change_visit(_, _, _, _) returned current { current == subject }
+          and any find_movable(_, _, visit_id) returned current {
+            visit_id == id and current == subject
+          }
       }
     }
   }
 
-  // This changes nothing, but refuses a caller or a visit before the new time is looked at.
-  current = change_visit(person, edit tx, id, :stay)
+  current = find_movable(person, edit tx, id)
   if new.starts_at == current.starts_at { return current }
 
   piano = error.found(tx.find<Piano>(access.visible_pianos(person), current.piano_id))
@@ -332,6 +343,22 @@ fn void_visit(dispatcher: Dispatcher, edit tx: Tx, id: Int) -> Visit {
   change_visit(access.as_person(dispatcher), edit tx, id, :void)
 }
 
+// Refuses a caller or a visit before a move's new time is looked at.
+fn find_movable(person: Person, edit tx: Tx, id: Int) -> Visit {
+  claim if succeeds {
+    result.why_not_move(person.job) is none
+      and any Tx.find<Visit, sql.Rows<Visits>, Int>(_, _, sought) returned found {
+        sought == id and found == some(result)
+      }
+  }
+
+  claim never uses Db.write
+
+  current = error.found(tx.find<Visit>(access.visible_visits(person), id))
+  if current.why_not_move(person.job) is some(reason) { fail refused_change(reason) }
+  current
+}
+
 // Every change to a booked visit goes through here.
 fn change_visit(person: Person, edit tx: Tx, id: Int, action: Action) -> Visit {
   // What's saved is what `Visit.after` made of the visit with this id, for this caller and action.
@@ -356,10 +383,11 @@ fn change_visit(person: Person, edit tx: Tx, id: Int, action: Action) -> Visit {
 
   visits = access.changeable_visits(person)
   before = error.found(tx.find<Visit>(visits, id))
-  after = before.after(person.job, action, Clock.now()) catch reason {
-    fail error.new(reason.http_status, reason.message, code: "{reason}")
-  }
-
+  after = before.after(person.job, action, Clock.now()) catch reason { fail refused_change(reason) }
   tx.save(visits, before, after)
   after
+}
+
+fn refused_change(reason: visit.Refusal) -> error.Error {
+  error.new(reason.http_status, reason.message, code: "{reason}")
 }
