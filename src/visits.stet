@@ -15,7 +15,7 @@ import ./inputs { Paging, Time }
 import ./periods { Period }
 import ./pianos { Piano }
 import ./roster
-import ./staffing { Tuner }
+import ./staffing
 import ./statuses
 import ./visit { Action, Move, Readings, Status, Visit }
 
@@ -192,25 +192,19 @@ fn can_keep_tuner(dispatcher: Dispatcher, edit tx: Tx, current: Visit, period: P
   claim if succeeds and current.tuner_id is none { not result }
   claim if succeeds and current.tuner_id is some(its_tuner) {
     (any roster.lock_tuner(_, _, locked) returned _ { locked == its_tuner })
-      and any read_candidates(_, _, subject, named) returned candidates {
+      and any why_not_free(_, _, subject, asked) returned refusal {
         subject.id == current.id
           and subject.venue_id == current.venue_id
           and subject.period() == period
-          and named.size == 1
-          and named[0] == its_tuner
-          and any roster.travel() returned travel {
-            candidates.size == 1
-              and result == (candidates[0].refusal(subject.appointment(), travel) is none)
-          }
+          and asked == its_tuner
+          and result == (refusal is none)
       }
   }
 
   tuner_id = current.tuner_id else return false
   roster.lock_tuner(dispatcher, edit tx, tuner_id)
   wanted = Visit { ..current, starts_at: period.starts_at, ends_at: period.ends_at }
-  [tuner] =
-    read_candidates(dispatcher, edit tx, wanted, [tuner_id]) else panic("there's one for each id")
-  tuner.refusal(wanted.appointment(), roster.travel()) is none
+  why_not_free(dispatcher, edit tx, wanted, tuner_id) is none
 }
 
 data Assignment is Json { tuner_id: Int }
@@ -228,16 +222,9 @@ fn assign_tuner(dispatcher: Dispatcher, edit tx: Tx, id: Int, chosen: Assignment
       and any Tx.find<Visit, sql.Rows<Visits>, Int>(_, _, sought) returned found {
         sought == id
           and found is some(stored)
-          and (not stored.is_waiting()
-            or any read_candidates(_, _, subject, named) returned candidates {
-              subject == stored
-                and named.size == 1
-                and named[0] == chosen.tuner_id
-                and any roster.travel() returned travel {
-                  candidates.size == 1
-                    and candidates[0].refusal(stored.appointment(), travel) is none
-                }
-            })
+          and (not stored.is_waiting() or any why_not_free(_, _, subject, asked) returned refusal {
+            subject == stored and asked == chosen.tuner_id and refusal is none
+          })
       }
   }
 
@@ -245,25 +232,59 @@ fn assign_tuner(dispatcher: Dispatcher, edit tx: Tx, id: Int, chosen: Assignment
   wanted = error.found(tx.find<Visit>(access.all_visits(dispatcher), id))
 
   // Otherwise `change_visit` refuses it, and its reason comes first.
-  if wanted.is_waiting() {
-    [tuner] = read_candidates(dispatcher, edit tx, wanted, [chosen.tuner_id])
-      else panic("there's one for each id")
-    if tuner.refusal(wanted.appointment(), roster.travel()) is some(reason) {
-      fail error.conflict(reason.message, code: "{reason}")
-    }
+  if wanted.is_waiting()
+      and why_not_free(dispatcher, edit tx, wanted, chosen.tuner_id) is some(reason) {
+    fail error.conflict(reason.message, code: "{reason}")
   }
 
   change_visit(access.as_person(dispatcher), edit tx, id, :assign(chosen.tuner_id))
 }
 
-fn read_candidates(
+// A tuner who has no `refusal` is free.
+data Verdict { tuner_id: Int, refusal: staffing.Refusal? }
+
+// Assigning, moving and listing all ask this, so they agree on who is free for a visit. There's a
+// verdict for each of `ids`, in the same order. It doesn't look at the visit's status.
+fn judge_tuners(dispatcher: Dispatcher, edit tx: Tx, wanted: Visit, ids: [Int]) -> List<Verdict> {
+  // Each is the decision on that tuner, as they were read for the visit's time.
+  claim if succeeds {
+    any roster.read_tuners(_, _, asked, span) returned tuners {
+      asked == ids
+        and span == wanted.period()
+        and result.size == tuners.size
+        and any roster.travel() returned travel {
+          every i in 0..tuners.size {
+            result[i].tuner_id == tuners[i].id
+              and result[i].refusal == tuners[i].refusal(wanted.appointment(), travel)
+          }
+        }
+    }
+  }
+
+  rota = access.whole_rota(dispatcher).without_visit(wanted.id)
+  (tuners, travel) = (roster.read_tuners(edit tx, rota, ids, wanted.period()), roster.travel())
+  tuners.map(tuner => Verdict {
+    tuner_id: tuner.id,
+    refusal: tuner.refusal(wanted.appointment(), travel),
+  })
+}
+
+fn why_not_free(
   dispatcher: Dispatcher,
   edit tx: Tx,
   wanted: Visit,
-  tuner_ids: [Int],
-) -> List<Tuner> {
-  rota = access.whole_rota(dispatcher).without_visit(wanted.id)
-  roster.read_tuners(edit tx, rota, tuner_ids, wanted.period())
+  tuner_id: Int,
+) -> staffing.Refusal? {
+  claim if succeeds {
+    any judge_tuners(_, _, subject, asked) returned verdicts {
+      subject == wanted
+        and asked == [tuner_id]
+        and verdicts.size == 1
+        and result == verdicts[0].refusal
+    }
+  }
+
+  judge_tuners(dispatcher, edit tx, wanted, [tuner_id])[0].refusal
 }
 
 data FreeTuner is Json, Row { id: Int, name: Text }
@@ -277,11 +298,9 @@ fn list_free_tuners(
   wanted = error.found(tx.find<Visit>(access.all_visits(dispatcher), id))
   tuners = access.visible_tuners(access.as_person(dispatcher))
   everyone = tx.all<Int>("select id from {tuners}")
-  free = read_candidates(dispatcher, edit tx, wanted, everyone)
-    .filter(
-      tuner => wanted.is_waiting() and tuner.refusal(wanted.appointment(), roster.travel()) is none
-    )
-    .map(tuner => tuner.id)
+  free = judge_tuners(dispatcher, edit tx, wanted, everyone)
+    .filter(verdict => wanted.is_waiting() and verdict.refusal is none)
+    .map(verdict => verdict.tuner_id)
   tx.page<FreeTuner>(tuners.where("id = any({free})"), "id", paging.page())
 }
 
