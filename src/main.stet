@@ -10,6 +10,7 @@ import server/db { Db, Tx }
 import server/http
 import ./access
 import ./accounts
+import ./assignments
 import ./calendar
 import ./contracts
 import ./database
@@ -39,6 +40,7 @@ fn add_routes(edit router: http.Router<access.Login>) {
   contracts.add_routes(edit router)
   quiet_windows.add_routes(edit router)
   visits.add_routes(edit router)
+  assignments.add_routes(edit router)
   tuners.add_routes(edit router)
   free_times.add_routes(edit router)
   report.add_routes(edit router)

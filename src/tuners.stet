@@ -8,10 +8,10 @@ import server/http { Created }
 import server/row
 import server/verbs { Verbs }
 import ./access { Dispatcher, Login, Person }
+import ./assignments
 import ./hours { Shift }
 import ./inputs { Paging, Time }
 import ./roster { StoredHours }
-import ./visits
 import ./working_time { EntryKind }
 
 pub fn add_routes(edit router: http.Router<Login>) {
@@ -40,7 +40,9 @@ data ChangedHours is Json { hours: List<Shift>, released: List<Int> }
 
 fn set_hours(dispatcher: Dispatcher, edit tx: Tx, id: Int, new: NewHours) -> ChangedHours {
   claim if succeeds {
-    any visits.release_off_duty(_, _, tuner) returned ids { tuner == id and ids == result.released }
+    any assignments.release_off_duty(_, _, tuner) returned ids {
+      tuner == id and ids == result.released
+    }
   }
 
   roster.lock_tuner(dispatcher, edit tx, id)
@@ -48,7 +50,7 @@ fn set_hours(dispatcher: Dispatcher, edit tx: Tx, id: Int, new: NewHours) -> Cha
     insert into {access.all_hours(dispatcher)} (tuner_id, shifts) values ({id}, {json.AsText(new.hours)})
     on conflict (tuner_id) do update set shifts = excluded.shifts
     """)
-  ChangedHours { hours: new.hours, released: visits.release_off_duty(dispatcher, edit tx, id) }
+  ChangedHours { hours: new.hours, released: assignments.release_off_duty(dispatcher, edit tx, id) }
 }
 
 data RotaEntry is Json, Row {
@@ -76,7 +78,7 @@ data AddedEntry is Json { entry: Flat<RotaEntry>, released: List<Int> }
 
 fn add_entry(dispatcher: Dispatcher, edit tx: Tx, new: NewEntry) -> Created<AddedEntry> {
   claim if succeeds {
-    any visits.release_off_duty(_, _, tuner) returned ids {
+    any assignments.release_off_duty(_, _, tuner) returned ids {
       tuner == new.tuner_id and ids == result.value.released
     }
   }
@@ -90,7 +92,7 @@ fn add_entry(dispatcher: Dispatcher, edit tx: Tx, new: NewEntry) -> Created<Adde
     insert into {access.all_entries(dispatcher)} (tuner_id, kind, starts_at, ends_at)
     values ({new.tuner_id}, {new.kind}, {new.starts_at}, {new.ends_at}) returning *
     """))
-  released = visits.release_off_duty(dispatcher, edit tx, new.tuner_id)
+  released = assignments.release_off_duty(dispatcher, edit tx, new.tuner_id)
   Created(AddedEntry { entry: Flat(entry), released })
 }
 
@@ -98,12 +100,12 @@ data RemovedEntry is Json { released: List<Int> }
 
 fn remove_entry(dispatcher: Dispatcher, edit tx: Tx, id: Int) -> RemovedEntry {
   claim if succeeds {
-    any visits.release_off_duty(_, _, _) returned ids { ids == result.released }
+    any assignments.release_off_duty(_, _, _) returned ids { ids == result.released }
   }
 
   entries = access.all_entries(dispatcher)
   entry = error.found(tx.find<RotaEntry>(entries, id))
   roster.lock_tuner(dispatcher, edit tx, entry.tuner_id)
   tx.delete(entries, entry)
-  RemovedEntry { released: visits.release_off_duty(dispatcher, edit tx, entry.tuner_id) }
+  RemovedEntry { released: assignments.release_off_duty(dispatcher, edit tx, entry.tuner_id) }
 }
