@@ -7,8 +7,9 @@ limits src/main.stet
 
   // One file says which rows a statement can reach. Plain SQL can reach any.
   only src/access may use server/tables
-  only src/visits may use src/access.own_visits, src/access.changeable_visits
-  only src/visits, src/assignments may use src/visits.change_visit
+  only src/scheduling may use src/access.own_visits
+  only src/visits may use src/access.changeable_visits
+  only src/visits, src/scheduling, src/assignments may use src/visits.change_visit
   only src/free_times may use src/access.rota_for_free_times
   nobody may use db.unchecked
 

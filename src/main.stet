@@ -19,14 +19,15 @@ import ./pianos
 import ./quiet_windows
 import ./report
 import ./roster
+import ./scheduling
 import ./tuners
 import ./venues
 import ./visits
 
 // Whatever routes are added, a visit is only added by `request_visit`, and changed by
 // `change_visit`.
-claim never uses access.own_visits except [visits.add_visit]
-claim never uses visits.add_visit except [visits.request_visit]
+claim never uses access.own_visits except [scheduling.add_visit]
+claim never uses scheduling.add_visit except [scheduling.request_visit]
 claim never uses access.changeable_visits except [visits.change_visit]
 
 // Only these change a tuner's working time, and each of them then releases visits.
@@ -40,6 +41,7 @@ fn add_routes(edit router: http.Router<access.Login>) {
   contracts.add_routes(edit router)
   quiet_windows.add_routes(edit router)
   visits.add_routes(edit router)
+  scheduling.add_routes(edit router)
   assignments.add_routes(edit router)
   tuners.add_routes(edit router)
   free_times.add_routes(edit router)
