@@ -1,5 +1,41 @@
 // The tables, and the rules that the database checks at each commit, whichever route or program
 // made the change.
+//
+// The steps below are a history, in which some rules are dropped or replaced. These are the named
+// rules and constraints that are in force today, and a test compares their names with the
+// database's.
+//
+// Accounts, contracts and pianos:
+// - managers_have_venues: a manager belongs to a venue, and nobody else does.
+// - one_contract_at_a_time: a venue's contracts don't overlap.
+// - within_allowance: a class has no more visits than tunings, not counting those that are
+//   canceled.
+// - retired_piano_has_no_work: each of a retired piano's visits is completed or canceled.
+//
+// When and where a visit is:
+// - contract_in_force: its contract is in force on its day.
+// - on_its_day: its day is that of its start, at the offset from UTC that's stored with it, if any.
+// - on_its_day_in_some_zone: a real time zone could give it that day.
+// - lasts_as_its_class_does: it takes two hours for a concert piano, and otherwise 90 minutes.
+// - concert_visit_is_quiet: a concert visit is inside a quiet window until it's completed or
+//   canceled.
+// - one_tuning_per_room: a room's visits don't overlap, unless they're canceled.
+// - one_visit_per_tuner: nor do a tuner's.
+//
+// How a visit changes:
+// - visit_starts_as_a_request: it's `requested` when it's added.
+// - visit_is_kept: it's never deleted.
+// - visit_keeps_its_piano: its piano, class, room and venue never change.
+// - only_a_waiting_visit_moves: its time only changes while it's requested or assigned, and its day
+//   and contract only change with its start.
+// - status_moves_forward_or_is_released: it goes from requested to assigned, attended and
+//   completed, a step at a time, or from assigned back to requested. It can be canceled at any
+//   stage, for good.
+// - fits_its_status: unless it's canceled, it has a tuner just if it isn't requested, and readings
+//   just if it's completed. It never has one reading without the other.
+// - tuner_changes_by_assignment_or_release: a change of tuner leaves it assigned or requested.
+// - attendance_is_final: a visit that's attended or completed keeps its tuner.
+// - readings_change_by_recording: a change of readings leaves it completed.
 import server/db
 import server/db_rules
 import server/idempotency_sql
@@ -103,6 +139,7 @@ pub Migrations is db.Schema {
         create index visit_by_contract on visit (contract_id, class)
         """,
     ),
+    // `keep_voided_readings` below replaces this `fits_its_status`.
     db.step(
       "constrain_visit",
       """
@@ -138,7 +175,7 @@ pub Migrations is db.Schema {
           where contract.id = visit.contract_id and visit.day between starts_on and ends_on)
         """,
     ),
-    // This is what stops a manager from withdrawing a window that a visit still needs.
+    // `withdraw_window` refuses first, with a code. This covers any other write.
     db_rules.always(
       "concert_visit_is_quiet",
       "visit",
@@ -155,6 +192,7 @@ pub Migrations is db.Schema {
       "visit",
       "old.status not in ('attended', 'completed') or new.tuner_id = old.tuner_id",
     ),
+    // This is dropped below, so that a completed visit can be voided.
     db_rules.on_update(
       "endings_are_final",
       "visit",
@@ -179,9 +217,9 @@ pub Migrations is db.Schema {
       "validate_visit_starts",
       "alter table visit validate constraint on_its_day, validate constraint lasts_as_its_class_does",
     ),
-    // A visit's row is its draw on the allowance. With `endings_are_final`, these leave canceling
-    // as the only way to give that back, and no way to draw it again or from elsewhere.
+    // A visit's row is its draw on the allowance, so deleting it would give a tuning back.
     db_rules.on_delete("visit_is_kept", "visit", "false"),
+    // This is replaced below, by `visit_keeps_its_piano` and `only_a_waiting_visit_moves`.
     db_rules.on_update(
       "booking_is_final",
       "visit",
@@ -191,8 +229,9 @@ pub Migrations is db.Schema {
         and (new.day, new.starts_at, new.ends_at) = (old.day, old.starts_at, old.ends_at)
         """,
     ),
-    // Readings belong to a completed visit, so these put a check-in by its tuner before them.
+    // No visit can be added with readings, and so skip its tuner's check-in.
     db_rules.on_insert("visit_starts_as_a_request", "visit", "new.status = 'requested'"),
+    // These two are replaced below, by rules that also allow a release.
     db_rules.on_update(
       "status_moves_forward",
       "visit",

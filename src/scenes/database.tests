@@ -23,8 +23,26 @@ fn failure_of(statement: sql.Statement) -> Text? {
   none
 }
 
+// It needs the whole name, since one rule's may begin with another's.
 fn expect_broken(rule: Str, statement: sql.Statement) {
-  expect (failure_of(statement) else "saved").contains(rule)
+  failure = failure_of(statement) else "saved"
+  expect failure.words().any(word => word.trim_chars(ascii_set("():.")) == rule)
+}
+
+const source: [u8] = embed "../database.stet"
+
+test "database.stet lists the rules that are in force" {
+  listed =
+    source.utf8_lossy().lines().filter_map(line => copy (try line.strip_prefix("// - ")).cut(':').0)
+  with_server(() => {
+    // A rule is a function. A constraint that wasn't given a name ends with its kind.
+    in_force = test_db.rows("""
+      select substr(proname, length('st_rule_') + 1) from pg_proc where starts_with(proname, 'st_rule_')
+      union all select conname from pg_constraint
+      where connamespace = 'public'::regnamespace and contype in ('c', 'x') and conname !~ '_check$'
+      """)
+    expect in_force.filter_map(row => row[0]).sorted() == listed.sorted()
+  })
 }
 
 test "the database refuses a write that breaks a rule" {
@@ -44,7 +62,11 @@ test "the database refuses a write that breaks a rule" {
     expect_broken("within_allowance", "update contract set concert_tunings = 0")
     expect_broken("contract_in_force", "update contract set starts_on = '2027-03-03'")
     expect_broken("contract_in_force", "update contract set ends_on = '2027-03-02'")
-    expect_broken("quiet window", "update quiet_window set ends_at = '2027-03-02T10:59:00Z'")
+
+    // concert_visit_is_quiet gives its message in place of its name.
+    disturbed = failure_of("update quiet_window set ends_at = '2027-03-02T10:59:00Z'") else "saved"
+    expect disturbed.contains("A concert tuning is booked in that quiet window.")
+
     expect_broken(
       "one_tuning_per_room",
       """
@@ -66,7 +88,7 @@ test "the database refuses a write that breaks a rule" {
     )
     _ = cancel(hall.manager, ids[2])
     expect_broken(
-      "status_moves_forward",
+      "status_moves_forward_or_is_released",
       "update visit set status = 'requested' where id = {ids[3]}",
     )
   })
@@ -136,13 +158,22 @@ test "the database keeps a visit to its piano's class, and its venue's contract"
   with_server(() => {
     (oak, elm) = (open_hall(), open_hall("Elm"))
     _ = book(oak.manager, oak.upright, march(2, "09:00"))
-    expect_broken("visit_venue_id_contract_id", "update visit set contract_id = {elm.contract}")
-    expect_broken("visit_venue_id_piano_id", "update piano set class = 'concert'")
     expect_broken(
-      "visit_venue_id_piano_id",
+      "visit_venue_id_contract_id_fkey",
+      "update visit set contract_id = {elm.contract}",
+    )
+    expect_broken(
+      "visit_venue_id_piano_id_room_id_class_fkey",
+      "update piano set class = 'concert'",
+    )
+    expect_broken(
+      "visit_venue_id_piano_id_room_id_class_fkey",
       "update visit set piano_id = {elm.upright}, room_id = {elm.foyer}",
     )
-    expect_broken("quiet_window_venue_id_room_id", "update quiet_window set room_id = {oak.stage}")
+    expect_broken(
+      "quiet_window_venue_id_room_id_fkey",
+      "update quiet_window set room_id = {oak.stage}",
+    )
   })
 }
 
@@ -152,8 +183,11 @@ test "the database takes readings only after a check-in, and keeps the tuner who
     _ = assign(book(hall.manager, hall.upright, march(2, "09:00")).int_at("id"), tom)
     readings: sql.Statement =
       "update visit set status = 'completed', pitch_before = 437, pitch_after = 440"
-    expect_broken("status_moves_forward", readings)
-    expect_broken("tuner_changes_by", "update visit set status = 'attended', tuner_id = {una}")
+    expect_broken("status_moves_forward_or_is_released", readings)
+    expect_broken(
+      "tuner_changes_by_assignment_or_release",
+      "update visit set status = 'attended', tuner_id = {una}",
+    )
     expect_broken(
       "visit_starts_as_a_request",
       """
@@ -165,7 +199,7 @@ test "the database takes readings only after a check-in, and keeps the tuner who
     )
 
     expect failure_of("update visit set status = 'attended'") is none
-    expect_broken("status_moves_forward", "update visit set status = 'assigned'")
+    expect_broken("status_moves_forward_or_is_released", "update visit set status = 'assigned'")
     expect failure_of(readings) is none
   })
 }
@@ -196,7 +230,10 @@ test "the database ties a visit's length to its class" {
       march(2, "09:00"),
     )
     for wrong in [length - 1s, length + 1s, other_length] {
-      expect_broken("lasts_as_its_class", another_visit("2027-03-03", march(3, "09:00"), wrong, 0h))
+      expect_broken(
+        "lasts_as_its_class_does",
+        another_visit("2027-03-03", march(3, "09:00"), wrong, 0h),
+      )
     }
 
     expect failure_of(another_visit("2027-03-03", march(3, "09:00"), length, 0h)) is none
@@ -232,7 +269,10 @@ test "the database doesn't let an offset charge next year's visit to this year's
   with_server(() => {
     hall = open_hall()
     _ = book(hall.manager, hall.upright, march(2, "09:00"))
-    expect_broken("on_its_day", another_visit("2027-06-01", "2028-05-31T09:00:00Z", 90m, -8760h))
+    expect_broken(
+      "on_its_day_in_some_zone",
+      another_visit("2027-06-01", "2028-05-31T09:00:00Z", 90m, -8760h),
+    )
   })
 }
 
@@ -249,7 +289,11 @@ test "whatever its offset, a visit is stored just if some zone has that date at 
     day = 15 + (hour + offset).floor_div(24)
     is_real = List.filled_by(27, i => i - 12).any(zone => 15 + (hour + zone).floor_div(24) == day)
     visit = another_visit("2027-03-{day}", march(15, "{hour.zero_pad(2)}:00"), 90m, 1h * offset)
-    if is_real { expect failure_of(visit) is none } else { expect_broken("on_its_day", visit) }
+    if is_real {
+      expect failure_of(visit) is none
+    } else {
+      expect_broken("on_its_day_in_some_zone", visit)
+    }
   })
 }
 
@@ -322,22 +366,22 @@ test "the database lets a canceled visit have only the readings that it was void
     _ = assign(book(hall.manager, hall.upright, march(2, "09:00")).int_at("id"), tom)
     expect failure_of("update visit set status = 'attended'") is none
     expect_broken(
-      "readings_change_by",
+      "readings_change_by_recording",
       "update visit set status = 'canceled', pitch_before = 437, pitch_after = 440",
     )
     expect failure_of(
       "update visit set status = 'completed', pitch_before = 437, pitch_after = 440"
     ) is none
     expect_broken(
-      "readings_change_by",
+      "readings_change_by_recording",
       "update visit set status = 'canceled', pitch_before = null, pitch_after = null",
     )
     expect_broken("attendance_is_final", "update visit set status = 'canceled', tuner_id = null")
 
     expect failure_of("update visit set status = 'canceled'") is none
-    expect_broken("readings_change_by", "update visit set pitch_after = 441")
-    expect_broken("tuner_changes_by", "update visit set tuner_id = null")
-    expect_broken("status_moves_forward", "update visit set status = 'completed'")
+    expect_broken("readings_change_by_recording", "update visit set pitch_after = 441")
+    expect_broken("tuner_changes_by_assignment_or_release", "update visit set tuner_id = null")
+    expect_broken("status_moves_forward_or_is_released", "update visit set status = 'completed'")
   })
 }
 
@@ -345,10 +389,13 @@ test "the database leaves a retired piano no visit that's still to be done" {
   with_server(() => {
     hall = open_hall()
     id = book(hall.manager, hall.upright, march(2, "09:00")).int_at("id")
-    expect_broken("retired_piano", "update piano set is_retired = true")
+    expect_broken("retired_piano_has_no_work", "update piano set is_retired = true")
 
     _ = cancel(hall.manager, id)
     expect failure_of("update piano set is_retired = true") is none
-    expect_broken("retired_piano", another_visit("2027-03-03", march(3, "09:00"), 90m, 0h))
+    expect_broken(
+      "retired_piano_has_no_work",
+      another_visit("2027-03-03", march(3, "09:00"), 90m, 0h),
+    )
   })
 }
