@@ -9,8 +9,9 @@ import server/scenarios { Reply, TestClient, anonymous, move_clock }
 import server/test_db
 import /src/hours { Weekday }
 import ./helpers {
-  add_manager, add_piano, add_tuner, assign, book, cancel, check_in, dispatcher, march, open_hall,
-  record, stored, with_server,
+  add_entry, add_manager, add_piano, add_tuner, assign, book, cancel, check_in, dispatcher, march,
+  move, office_hours, open_hall, promise, record, set_clock, set_hours, set_retired, set_tunings,
+  stored, void, with_server,
 }
 
 with scenarios
@@ -22,7 +23,7 @@ fn set_up_venue(name: Str) -> Customer {
   (colleague, leaver) = (add_tuner("{name} colleague"), add_manager("{name} leaver", hall.venue))
   _ = add_piano(hall.foyer, "{name} spare", :ordinary)
   _ = dispatcher().delete("/pianos/{add_piano(hall.foyer, "{name} mistake", :concert)}")
-  _ = helpers.set_retired(add_piano(hall.foyer, "{name} sold", :ordinary), true)
+  _ = set_retired(add_piano(hall.foyer, "{name} sold", :ordinary), true)
   _ = dispatcher().post("/accounts", `{"name":"Deputy","role":"dispatcher"}`)
   var visits = List<Int>()
   for _ in 0..4 {
@@ -34,19 +35,19 @@ fn set_up_venue(name: Str) -> Customer {
 
   for id in visits[..3] { _ = check_in(tuner.client, id) }
   for id in visits[..2] { _ = record(tuner.client, id) }
-  _ = helpers.void(dispatcher(), visits[0])
+  _ = void(dispatcher(), visits[0])
   _ = cancel(hall.manager, book(hall.manager, hall.grand, march(3, "09:00")).int_at("id"))
   _ = assign(book(hall.manager, hall.grand, march(4, "09:00")).int_at("id"), colleague.id)
   waiting = book(hall.manager, hall.grand, march(5, "13:00")).int_at("id")
-  _ = helpers.move(hall.manager, waiting, march(5, "09:00"))
-  _ = helpers.promise(hall.manager, hall.foyer, march(5, "09:00"), march(5, "12:00"))
-  _ = helpers.set_hours(tuner.id, Weekday.all.map(day => "{day} 00:00 24:00"))
+  _ = move(hall.manager, waiting, march(5, "09:00"))
+  _ = promise(hall.manager, hall.foyer, march(5, "09:00"), march(5, "12:00"))
+  _ = set_hours(tuner.id, Weekday.all.map(day => "{day} 00:00 24:00"))
   for kind in ["leave", "overtime"] {
-    _ = helpers.add_entry(tuner.id, kind, march(6, "09:00"), march(7, "09:00"))
+    _ = add_entry(tuner.id, kind, march(6, "09:00"), march(7, "09:00"))
   }
 
-  _ = helpers.set_tunings(hall.contract, 7, 3)
-  _ = helpers.set_hours(colleague.id, helpers.office_hours())
+  _ = set_tunings(hall.contract, 7, 3)
+  _ = set_hours(colleague.id, office_hours())
   _ = hall.manager.get("/pianos/{hall.upright}/free-times?from=2027-03-08&to=2027-03-08")
 
   readings: Sql = "select id, pitch_before, pitch_after from visit where pitch_before is not null"
@@ -133,7 +134,7 @@ test "nobody else records or corrects a tuner's readings, and they touch no othe
     (oak, elm, tom, una) = (open_hall(), open_hall("Elm"), add_tuner("tom"), add_tuner("una"))
     id = book(oak.manager, oak.upright, march(2, "09:00")).int_at("id")
     beside = book(oak.manager, oak.grand, march(2, "09:00")).int_at("id")
-    move_clock(24h)
+    set_clock(march(2, "09:00"))
     for (visit, tuner) in [(id, tom), (beside, una)] {
       _ = assign(visit, tuner.id)
       _ = check_in(tuner.client, visit)

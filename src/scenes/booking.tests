@@ -1,9 +1,9 @@
 import keys
 import tasks
-import server/scenarios { kill, start }
+import server/scenarios
 import ./helpers {
   add_contract, add_manager, add_piano, add_room, add_venue, book, dispatcher, march, open_hall,
-  promise, refusal, with_server,
+  promise, refusal, with_server, with_settings,
 }
 
 with scenarios
@@ -24,9 +24,7 @@ test "each visit draws once on its own class, until that's spent" {
 }
 
 test "the contract is the one in force on the visit's local date" {
-  with_server(() => {
-    kill()
-    start(["TIME_ZONE=America/New_York"])
+  with_settings(["TIME_ZONE=America/New_York"], () => {
     hall = open_hall(ordinary: 1)
     (last_evening, first_morning) = ("2028-01-01T04:59:00Z", "2028-01-01T05:00:00Z")
     expect refusal(book(hall.manager, hall.upright, first_morning)) == "no_contract"

@@ -2,15 +2,11 @@
 import json { Json }
 import keys { FakeKeys }
 import time
-import server/db { Schema }
-import server/scenarios { start }
-import server/test_db
-import /src/database
-import /src/main
+import server/scenarios
 import ./helpers {
-  Hall, add_contract, add_tuner, assign, book, cancel, check_in, dispatcher, march, move, open_hall,
-  promise, record, refusal, report, set_clock, set_hours, set_retired, set_tunings, void,
-  with_london_server,
+  Hall, add_contract, add_tuner, assign, book, cancel, check_in, dispatcher, expect_no_start, march,
+  move, open_hall, promise, record, refusal, report, set_clock, set_hours, set_retired, set_tunings,
+  void, with_london_server,
 }
 
 with scenarios
@@ -137,14 +133,6 @@ test "a void needs no quiet window, and can be sent again under its key" {
     (first, again) = (void(client, id), void(client, id))
     expect first.status() == 200 and again.status() == 200 and again.body == first.body
     expect oak.used() == (0, 0) and refusal(void(dispatcher(), id)) == "already_canceled"
-  })
-}
-
-fn expect_no_start(settings: [Text], named: Str) {
-  test_db.run(main.main, database.Migrations.steps, autostart: false, () => {
-    since = scenarios.checkpoint()
-    start(settings)
-    expect since.exit_codes() == [2] and since.was_logged(named)
   })
 }
 

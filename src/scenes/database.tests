@@ -8,7 +8,8 @@ import /src/database
 import /src/main
 import /src/tuning { Class }
 import ./helpers {
-  add_contract, add_piano, add_tuner, assign, book, cancel, check_in, march, open_hall, with_server,
+  add_contract, add_piano, add_tuner, assign, book, cancel, check_in, dispatcher, march, move,
+  open_hall, record, set_clock, void, with_server, with_settings,
 }
 
 with scenarios
@@ -54,7 +55,7 @@ test "the database refuses a write that breaks a rule" {
 
     _ = assign(ids[0], tom.id)
     _ = cancel(hall.manager, ids[3])
-    scenarios.move_clock(24h)
+    set_clock(march(2, "09:00"))
     _ = check_in(tom.client, ids[0])
 
     expect failure_of("update contract set ordinary_tunings = 2, concert_tunings = 1") is none
@@ -146,9 +147,9 @@ test "the database moves no visit that has been attended or canceled" {
       expect_broken("only_a_waiting_visit_moves", move_to("2027-03-04", hall.contract, status))
     }
 
-    scenarios.move_clock(24h)
+    set_clock(march(2, "09:00"))
     _ = if ending == "canceled" { cancel(hall.manager, id) } else { check_in(tom.client, id) }
-    if ending == "completed" { _ = helpers.record(tom.client, id) }
+    if ending == "completed" { _ = record(tom.client, id) }
     expect hall.manager.get("/visits/{id}").text_at("status") == ending
     expect_broken("only_a_waiting_visit_moves", move_to("2027-03-04", hall.contract))
   })
@@ -298,9 +299,7 @@ test "whatever its offset, a visit is stored just if some zone has that date at 
 }
 
 test "a booking keeps the offset at its start, and outlasts a change of zone" {
-  with_server(() => {
-    kill()
-    start(["TIME_ZONE=America/New_York"])
+  with_settings(["TIME_ZONE=America/New_York"], () => {
     hall = open_hall()
 
     // The clocks go forward on March 14.
@@ -330,18 +329,18 @@ test "a visit that the first release booked can still be worked on" {
   test_db.run(main.main, database.Migrations.steps[..14], inserts: [first_release], () => {
     tom = add_tuner("tom")
     _ = assign(1, tom.id)
-    scenarios.move_clock(24h)
+    set_clock(march(2, "09:00"))
     _ = check_in(tom.client, 1)
-    expect helpers.record(tom.client, 1).text_at("day") == "2027-03-01"
-    expect helpers.void(helpers.dispatcher(), 1).status() == 200
+    expect record(tom.client, 1).text_at("day") == "2027-03-01"
+    expect void(dispatcher(), 1).status() == 200
     expect tom.client.get("/pianos").json_at("items.0.is_retired") == "false"
   })
 }
 
 test "a visit that the first release booked can be moved" {
   test_db.run(main.main, database.Migrations.steps[..14], inserts: [first_release], () => {
-    expect helpers.move(helpers.dispatcher(), 1, march(2, "04:00")).text_at("day") == "2027-03-01"
-    expect helpers.move(helpers.dispatcher(), 1, march(3, "04:00")).text_at("day") == "2027-03-03"
+    expect move(dispatcher(), 1, march(2, "04:00")).text_at("day") == "2027-03-01"
+    expect move(dispatcher(), 1, march(3, "04:00")).text_at("day") == "2027-03-03"
   })
 }
 

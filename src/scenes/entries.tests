@@ -1,8 +1,9 @@
 import keys
-import server/scenarios { day, move_clock }
+import server/scenarios
 import ./helpers {
-  add_entry, add_office_tuner, add_tuner, assign, book, dispatcher, entry_terms, march, open_hall,
-  race, refusal, released, remove_entry, set_hours, stored, with_london_server,
+  add_contract, add_entry, add_office_tuner, add_tuner, assign, book, dispatcher, entry_terms,
+  march, open_hall, race, refusal, released, remove_entry, set_clock, set_hours, stored,
+  with_london_server,
 }
 
 with scenarios
@@ -72,7 +73,7 @@ test "leave releases the visits in it that haven't started, and removing it reas
     (oak, tom) = (open_hall(ordinary: 9), add_office_tuner("tom"))
     ids = ["09:00", "10:30", "13:00", "14:30"].map(clock => oak.visit_at(clock))
     for id in ids { _ = assign(id, tom.id) }
-    move_clock(day * 28 + 10m)
+    set_clock(march(1, "09:10"))
 
     leave = add_entry(tom.id, "leave", march(1, "09:00"), march(1, "14:30"))
     expect released(leave) == [ids[1], ids[2]] and oak.used() == (4, 0)
@@ -112,7 +113,7 @@ test "a night visit is released with the hours or overtime that it needed" {
 test "leave of any length is taken from a tuner whose hours were never set" {
   with_london_server(() => {
     (oak, tom) = (open_hall(), add_tuner("tom").id)
-    _ = helpers.add_contract(oak.venue, "9998-12-31", 1, 0)
+    _ = add_contract(oak.venue, "9998-12-31", 1, 0)
     ids = [
       oak.visit_at("03:00"),
       book(oak.manager, oak.upright, "9998-12-31T23:59:00Z").int_at("id"),

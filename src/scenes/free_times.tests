@@ -1,10 +1,10 @@
 import json { Json }
 import keys
 import time
-import server/scenarios { Reply, TestClient, kill, move_clock, start }
+import server/scenarios { Reply, TestClient }
 import ./helpers {
   add_contract, add_entry, add_office_tuner, add_tuner, assign, book, cancel, dispatcher, march,
-  open_hall, promise, refusal, remove_entry, with_london_server,
+  open_hall, promise, refusal, remove_entry, set_clock, with_london_server, with_settings,
 }
 
 with scenarios
@@ -67,7 +67,7 @@ test "a request in another room needs no travel, and a canceled one needs no tun
     _ = cancel(oak.manager, id)
     expect on_monday(oak.manager, oak.upright) == all_day
 
-    move_clock(scenarios.day * 28 + 5h)
+    set_clock(march(1, "14:00"))
     expect on_monday(oak.manager, oak.upright) == "14:30 15:00 15:30"
   })
 }
@@ -151,9 +151,7 @@ test "offers are on the local half hours of the local date, and each can be book
     ("Pacific/Kiritimati", "9999-01-01", 28, "9998-12-31T10:00:00Z"),
     ("Pacific/Kiritimati", "9999-12-31", 0, ""),
   )
-  with_london_server(() => {
-    kill()
-    start(["TIME_ZONE={zone}"])
+  with_settings(["TIME_ZONE={zone}", "TRAVEL_MINUTES=30"], () => {
     oak = open_hall()
     _ = add_tuner("tom")
     _ = add_contract(oak.venue, "9998-12-31", 1, 0)

@@ -3,7 +3,7 @@ import keys
 import server/scenarios
 import ./helpers {
   add_entry, add_office_tuner, add_tuner, assign, cancel, dispatcher, march, open_hall, refusal,
-  with_london_server,
+  set_hours, with_london_server,
 }
 
 with scenarios
@@ -41,7 +41,7 @@ test "only the dispatcher lists free tuners, a page at a time" {
     (oak, tuners) = (open_hall(), ["zoe", "tom", "una"].map(name => add_tuner(name)))
     id = oak.visit_at("13:00")
     _ = assign(id, tuners[0].id)
-    _ = helpers.set_hours(tuners[1].id, [])
+    _ = set_hours(tuners[1].id, [])
     path = "/visits/{id}/free-tuners"
     for client in [oak.manager, tuners[0].client] { expect client.get(path).status() == 403 }
     expect dispatcher().get("/visits/1/free-tuners").status() == 404

@@ -1,5 +1,7 @@
 // Helpers for tests that run the real server beside an empty database, on a simulated network and
-// clock. The clock starts on Monday 2027-03-01, just after 09:00 UTC.
+// clock. A scene begins at about 09:00 UTC on one of two Mondays: 2027-02-01 under
+// `with_london_server`, so that all of March is ahead, and otherwise 2027-03-01. To go to another
+// time, name it to `set_clock`.
 import json
 import keys { FakeKeys }
 import tasks
@@ -18,14 +20,27 @@ pub fn fake_keys() -> FakeKeys {
   FakeKeys.with_keys([("DATABASE_URL", "".bytes), ("DISPATCHER_TOKEN", dispatcher_token.bytes)])
 }
 
-pub fn with_server(scene: fn()) { test_db.run(main.main, database.Migrations.steps, scene) }
+// The firm is on UTC, and allows no time for travel.
+pub fn with_server(scene: fn()) { with_settings([], scene) }
 
-// The firm is in London, allows 30 minutes for travel, and begins on Monday 2027-02-01.
+// Each setting is written like "TIME_ZONE=Asia/Tokyo".
+pub fn with_settings(settings: [Str], scene: fn()) {
+  test_db.run(main.main, database.Migrations.steps, settings: settings, scene)
+}
+
+// The firm is in London, and allows 30 minutes for travel.
 pub fn with_london_server(scene: fn()) {
-  settings = ["TIME_ZONE=Europe/London", "TRAVEL_MINUTES=30"]
-  test_db.run(main.main, database.Migrations.steps, settings: settings, () => {
-    move_clock(scenarios.day * -28)
+  with_settings(["TIME_ZONE=Europe/London", "TRAVEL_MINUTES=30"], () => {
+    set_clock("2027-02-01T09:00:00Z")
     scene()
+  })
+}
+
+pub fn expect_no_start(settings: [Text], setting_at_fault: Str) {
+  test_db.run(main.main, database.Migrations.steps, autostart: false, () => {
+    since = scenarios.checkpoint()
+    scenarios.start(settings)
+    expect since.exit_codes() == [2] and since.was_logged(setting_at_fault)
   })
 }
 

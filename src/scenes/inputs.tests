@@ -2,16 +2,16 @@
 // refused first, with a reason that the caller can act on.
 import json
 import keys
-import server/scenarios { Reply, kill, start }
-import ./helpers { add_contract, book, dispatcher, open_hall, promise, refusal, with_server }
+import server/scenarios { Reply }
+import ./helpers {
+  add_contract, book, dispatcher, move, open_hall, promise, refusal, with_server, with_settings,
+}
 
 with scenarios
 with Keys, keys.KeyChecks = helpers.fake_keys()
 
 test "a booking at the first moment of the year 1 is in the past, even in New York" {
-  with_server(() => {
-    kill()
-    start(["TIME_ZONE=America/New_York"])
+  with_settings(["TIME_ZONE=America/New_York"], () => {
     hall = open_hall()
     expect refusal(book(hall.manager, hall.upright, "0001-01-01T00:00:00Z")) == "in_the_past"
   })
@@ -31,9 +31,7 @@ fn says_why(reply: Reply) -> Bool {
 
 test "at either end of the calendar, in any zone, a request works or says why not" {
   zone = each("Etc/GMT+12", "America/New_York", "UTC", "Pacific/Kiritimati")
-  with_server(() => {
-    kill()
-    start(["TIME_ZONE={zone}"])
+  with_settings(["TIME_ZONE={zone}"], () => {
     hall = open_hall()
     visit = hall.visit_at("09:00", day: 3)
     for date in [
@@ -48,8 +46,8 @@ test "at either end of the calendar, in any zone, a request works or says why no
           promise(hall.manager, hall.stage, from, until),
           book(hall.manager, hall.grand, from),
           book(hall.manager, hall.upright, until),
-          helpers.move(hall.manager, visit, from),
-          helpers.move(dispatcher(), visit, until),
+          move(hall.manager, visit, from),
+          move(dispatcher(), visit, until),
           hall.manager.get("/visits?from={date}T00:00:00{offset}"),
         ] {
           expect reply.status() is 200 | 201 or says_why(reply)

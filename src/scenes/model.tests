@@ -4,11 +4,11 @@ import json { Json }
 import keys
 import random { Rng }
 import time
-import server/scenarios { Reply, TestClient, kill, move_clock, start }
+import server/scenarios { Reply, TestClient, move_clock }
 import /src/tuning { Class }
 import ./helpers {
   User, add_contract, add_manager, add_piano, add_room, add_tuner, add_venue, assign, book, cancel,
-  check_in, dispatcher, promise, record, with_server,
+  check_in, dispatcher, promise, record, set_clock, with_settings,
 }
 import ./rota { Contract, Entry, Person, Piano, Room, Rota, Spell, Venue, Window }
 
@@ -61,9 +61,11 @@ data World {
   outcomes: Set<Text> = Set(),
 }
 
+fn with_model_server(scene: fn()) {
+  with_settings(["TIME_ZONE=America/New_York", "TRAVEL_MINUTES={rota.travel_minutes}"], scene)
+}
+
 fn set_up() -> World {
-  kill()
-  start(["TIME_ZONE=America/New_York", "TRAVEL_MINUTES={rota.travel_minutes}"])
   venues = Venue.all.map(venue => add_venue(venue.name))
   rooms = Room.all.map(room => add_room(venues[Int(room.venue)], room.name))
   var world = World {
@@ -83,7 +85,7 @@ fn set_up() -> World {
     }),
   }
 
-  move_clock(moment_at(world.rota.now) + 1s - Clock.now())
+  set_clock(time.format(moment_at(world.rota.now) + 1s))
   for room in Room.all { world.take_step(:promise(room, 22, 4)) }
   world
 }
@@ -357,7 +359,7 @@ fn play(steps: [Step]) -> World {
 test "the server agrees with a plain list of visits" (early: Steps, later: Steps) {
   set_time_limit(5m)
   steps = early.filter(step => step is not :wait(_)) + [Step.wait(4)] + later
-  with_server(() => { _ = play(steps) })
+  with_model_server(() => { _ = play(steps) })
 }
 
 // ## Long runs
@@ -393,12 +395,12 @@ type Seed = Int where 1 <= it <= 12
 
 test "the server agrees with the model through a busy night" (seed: Seed) {
   set_time_limit(5m)
-  with_server(() => { _ = play(busy_night(seed)) })
+  with_model_server(() => { _ = play(busy_night(seed)) })
 }
 
 test "a busy night meets every refusal, so the comparison isn't an idle one" {
   set_time_limit(5m)
-  with_server(() => {
+  with_model_server(() => {
     world = play(busy_night(0))
     expect world.outcomes.keys().sorted() == [
       "200", "201", "204", "403", "404", "allowance_spent", "already_attended", "already_canceled",
@@ -438,12 +440,12 @@ fn changing_rota(seed: Int) -> List<Step> {
 
 test "the server agrees with the model while the rota keeps changing" (seed: Seed) {
   set_time_limit(5m)
-  with_server(() => { _ = play(changing_rota(seed)) })
+  with_model_server(() => { _ = play(changing_rota(seed)) })
 }
 
 test "a changing rota meets each of its outcomes" {
   set_time_limit(5m)
-  with_server(() => {
+  with_model_server(() => {
     world = play(changing_rota(0))
     for outcome in ["off_duty", "tuner_busy", "no_travel_time", "released", "some times withheld"] {
       expect world.outcomes.has(outcome)
@@ -482,12 +484,12 @@ fn restless_night(seed: Int) -> List<Step> {
 
 test "the server agrees with the model while visits keep moving" (seed: Seed) {
   set_time_limit(5m)
-  with_server(() => { _ = play(restless_night(seed)) })
+  with_model_server(() => { _ = play(restless_night(seed)) })
 }
 
 test "moving visits meets each of its outcomes" {
   set_time_limit(5m)
-  with_server(() => {
+  with_model_server(() => {
     world = play(restless_night(0))
     for outcome in ["tuner kept", "tuner lost", "moved to another contract"] {
       expect world.outcomes.has(outcome)
@@ -529,12 +531,12 @@ fn night_of_mistakes(seed: Int) -> List<Step> {
 
 test "the server agrees with the model while mistakes are put right" (seed: Seed) {
   set_time_limit(5m)
-  with_server(() => { _ = play(night_of_mistakes(seed)) })
+  with_model_server(() => { _ = play(night_of_mistakes(seed)) })
 }
 
 test "putting mistakes right meets each of its outcomes" {
   set_time_limit(5m)
-  with_server(() => {
+  with_model_server(() => {
     world = play(night_of_mistakes(0))
     for outcome in [
       "corrected", "already_used", "voided", "not_completed", "has_visits", "piano_retired",
@@ -545,7 +547,7 @@ test "putting mistakes right meets each of its outcomes" {
 }
 
 test "the server agrees with the model on either side of the travel time" {
-  with_server(() => {
+  with_model_server(() => {
     world = play([
       :book(:grand, 22),
       :assign(0, :tom),
@@ -574,5 +576,5 @@ test "the server agrees with the model on which visits were missed" {
   steps.extend(progress[..each(0..=3)])
   steps.extend(other[..each(0..=3)])
   steps += [:wait(1), :wait(1)]
-  with_server(() => { expect not play(steps).rota.can_cover_one(:oak_old) })
+  with_model_server(() => { expect not play(steps).rota.can_cover_one(:oak_old) })
 }

@@ -1,9 +1,9 @@
 import keys
-import server/scenarios { TestClient, day, kill, move_clock, start }
+import server/scenarios { TestClient, kill, start }
 import server/test_db
 import ./helpers {
-  add_contract, add_weekday_tuner, assign, book, cancel, check_in, dispatcher, march, move,
-  open_hall, promise, record, refusal, stored, with_london_server,
+  add_contract, add_entry, add_weekday_tuner, assign, book, cancel, check_in, dispatcher, march,
+  move, open_hall, promise, record, refusal, set_clock, set_hours, stored, with_london_server,
 }
 
 with scenarios
@@ -66,18 +66,19 @@ test "a concert visit moves only into a quiet window, and then needs that one" {
 }
 
 test "a manager's move takes the tuner away, unless it names the time that the visit has" {
-  days_later = each(0, 28, 29)  // It's still ahead, under way or over.
+  // It's still ahead, under way or over.
+  (now, new_day) = each(("2027-02-01T09:01:00Z", 1), (march(1, "09:00"), 1), (march(2, "09:00"), 2))
   with_london_server(() => {
     (oak, tom) = (open_hall(), add_weekday_tuner("tom"))
     id = oak.visit_at("09:00")
     as_assigned = assign(id, tom.id).body
-    move_clock(day * days_later)
+    set_clock(now)
     before = stored()
     for same in [march(1, "09:00"), "2027-03-01T10:00:00+01:00"] {
       expect move(oak.manager, id, same).body == as_assigned and stored() == before
     }
 
-    moved = move(oak.manager, id, march(if days_later == 29 { 2 } else { 1 }, "10:00"))
+    moved = move(oak.manager, id, march(new_day, "10:00"))
     expect moved.text_at("status") == "requested" and not moved.contains("tuner_id")
     expect tom.client.get("/visits/{id}").status() == 404
   })
@@ -113,8 +114,8 @@ test "leave and overtime count at the new time, and a revoked token doesn't" {
     id = oak.visit_at("09:00")
     expect move(dispatcher(), id, march(1, "10:00")).text_at("status") == "requested"
     _ = assign(id, tom)
-    _ = helpers.add_entry(tom, "overtime", march(6, "09:00"), march(6, "12:00"))
-    _ = helpers.add_entry(tom, "leave", march(2, "10:29"), march(2, "12:00"))
+    _ = add_entry(tom, "overtime", march(6, "09:00"), march(6, "12:00"))
+    _ = add_entry(tom, "leave", march(2, "10:29"), march(2, "12:00"))
     _ = dispatcher().delete("/accounts/{tom}/token")
     expect move(dispatcher(), id, march(6, "09:00")).int_at("tuner_id") == tom
     expect move(dispatcher(), id, march(2, "09:00")).text_at("status") == "requested"
@@ -126,8 +127,8 @@ test "naming a visit's time keeps even a tuner who could no longer be assigned i
     (oak, tom) = (open_hall(), add_weekday_tuner("tom").id)
     id = oak.visit_at("09:00")
     as_assigned = assign(id, tom).body
-    move_clock(day * 28 + 10m)
-    _ = helpers.set_hours(tom, [])
+    set_clock(march(1, "09:10"))
+    _ = set_hours(tom, [])
     expect move(dispatcher(), id, march(1, "09:00")).body == as_assigned
   })
 }
@@ -138,16 +139,16 @@ test "a visit that its tuner is late for can be put off, and is then worked at i
     _ = add_weekday_tuner("una")
     id = book(oak.manager, oak.upright, march(1, "09:00")).int_at("id")
     _ = assign(id, tom.id)
-    move_clock(day * 28 + 10m)
+    set_clock(march(1, "09:10"))
     free_times = "/pianos/{oak.upright}/free-times?from=2027-03-01&to=2027-03-01"
     expect oak.manager.get(free_times).text_at("items.0.starts_at") == "2027-03-01T10:30:00.000Z"
 
     expect move(dispatcher(), id, march(1, "15:00")).int_at("tuner_id") == tom.id
     expect oak.manager.get(free_times).text_at("items.0.starts_at") == "2027-03-01T09:30:00.000Z"
     expect refusal(check_in(tom.client, id)) == "not_started"
-    move_clock(5h + 49m)
+    set_clock(march(1, "14:59"))
     expect refusal(check_in(tom.client, id)) == "not_started"
-    move_clock(1m)
+    set_clock(march(1, "15:00"))
     expect check_in(tom.client, id).status() == 200
     expect refused_move(dispatcher(), id, march(2, "09:00")) == "already_attended"
     _ = record(tom.client, id)
@@ -161,7 +162,7 @@ test "a visit that was attended or canceled says so first, even of the time that
     [attended, completed, canceled] =
       ["09:00", "11:00", "13:00"].map(clock => oak.visit_at(clock)) else panic("there are three")
     _ = cancel(oak.manager, canceled)
-    move_clock(day * 29)
+    set_clock(march(2, "09:00"))
     for id in [attended, completed] {
       _ = assign(id, tom.id)
       _ = check_in(tom.client, id)

@@ -1,9 +1,9 @@
 // Each of these sends a move and another request at once, at each offset from one another.
 import keys
-import server/scenarios { Reply, day, move_clock }
+import server/scenarios { Reply }
 import ./helpers {
   add_contract, add_entry, add_weekday_tuner, assign, book, cancel, check_in, dispatcher, march,
-  move, open_hall, promise, race, refusal, released, with_london_server,
+  move, open_hall, promise, race, refusal, released, set_clock, with_london_server,
 }
 
 with scenarios
@@ -81,7 +81,7 @@ test "a visit is moved or checked in to, but not both" {
     (oak, tom) = (open_hall(), add_weekday_tuner("tom"))
     id = oak.visit_at("09:00")
     _ = assign(id, tom.id)
-    move_clock(day * 28 + 10m)
+    set_clock(march(1, "09:10"))
     (moved, attended) =
       race(delay, () => move(dispatcher(), id, march(1, "15:00")), () => check_in(tom.client, id))
     if moved.status() == 200 {

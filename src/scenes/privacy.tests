@@ -5,8 +5,8 @@ import time
 import server/scenarios { TestClient, wait }
 import server/two_worlds
 import ./helpers {
-  Hall, User, add_contract, add_piano, add_room, add_tuner, assign, book, cancel, check_in, march,
-  open_hall, promise, record, refusal, with_server,
+  Hall, User, add_contract, add_entry, add_piano, add_room, add_tuner, assign, book, cancel,
+  check_in, march, move, office_hours, open_hall, promise, record, refusal, set_hours, with_server,
 }
 
 with scenarios
@@ -45,7 +45,7 @@ fn pry(outsiders: [TestClient], visit: Int) {
       check_in(client, visit),
       record(client, visit),
       cancel(client, visit),
-      helpers.move(client, visit, march(5, "09:00")),
+      move(client, visit, march(5, "09:00")),
     ]
     expect replies.all(reply => reply.status() == 404)
   }
@@ -87,8 +87,8 @@ test "a tuner's visit, hours and leave are hidden from their other venues, and f
     _ = start_work(elm, elm.upright, una)
     outsiders = [oak.manager, una.client]
     secret = worlds.secretly(owner: tom.client, outsiders, () => {
-      _ = helpers.set_hours(tom.id, helpers.office_hours())
-      _ = helpers.add_entry(tom.id, "leave", march(4, "00:00"), march(5, "00:00"))
+      _ = set_hours(tom.id, office_hours())
+      _ = add_entry(tom.id, "leave", march(4, "00:00"), march(5, "00:00"))
       assign(book(elm.manager, elm.grand, march(3, "09:00")).int_at("id"), tom.id)
     })
 

@@ -2,7 +2,7 @@ import keys
 import server/scenarios
 import ./helpers {
   add_manager, add_room, add_tuner, add_venue, assign, book, cancel, check_in, dispatcher, march,
-  open_hall, promise, record, refusal, with_server,
+  open_hall, promise, race, record, refusal, set_clock, with_server,
 }
 
 with scenarios
@@ -71,7 +71,7 @@ test "a window is kept while the tuner is at work, and not once they've finished
     (hall, tom) = (open_hall(), add_tuner("tom"))
     visit = book(hall.manager, hall.grand, march(2, "09:00")).int_at("id")
     _ = assign(visit, tom.id)
-    scenarios.move_clock(24h)
+    set_clock(march(2, "09:00"))
     _ = check_in(tom.client, visit)
     expect refusal(hall.manager.delete("/quiet-windows/{hall.window}")) == "window_needed"
 
@@ -84,7 +84,7 @@ test "when a booking races its window's withdrawal, just one succeeds" {
   delay = each(-8..=8)
   with_server(() => {
     hall = open_hall()
-    (booked, withdrawn) = helpers.race(
+    (booked, withdrawn) = race(
       delay,
       () => book(hall.manager, hall.grand, march(2, "09:00")),
       () => hall.manager.delete("/quiet-windows/{hall.window}"),

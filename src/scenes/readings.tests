@@ -1,9 +1,9 @@
 import keys
 import tasks
-import server/scenarios { day, kill, move_clock, start }
+import server/scenarios { kill, start }
 import ./helpers {
   add_tuner, assign, book, cancel, check_in, dispatcher, march, open_hall, record, refusal,
-  with_server,
+  set_clock, with_server,
 }
 
 with scenarios
@@ -16,7 +16,7 @@ test "only the tuner who attended records the readings" {
     _ = assign(id, tom.id)
     expect refusal(check_in(tom.client, id)) == "not_started"
 
-    move_clock(day)
+    set_clock(march(2, "09:00"))
     expect refusal(record(tom.client, id)) == "not_attended"
 
     // Una stands in for Tom.
@@ -41,7 +41,7 @@ test "readings are checked, and only their tuner can correct them" {
     (hall, tom, una) = (open_hall(), add_tuner("tom"), add_tuner("una"))
     id = book(hall.manager, hall.upright, march(2, "09:00")).int_at("id")
     _ = assign(id, tom.id)
-    move_clock(day)
+    set_clock(march(2, "09:00"))
     _ = check_in(tom.client, id)
     for bad in ["-440", "19.99", "20000.01", "440.001", "null"] {
       expect record(tom.client, id, bad, "440").status() == 400
@@ -62,7 +62,7 @@ test "once the tuner is there, only the dispatcher can cancel" {
     (hall, tom) = (open_hall(), add_tuner("tom"))
     id = book(hall.manager, hall.upright, march(2, "09:00")).int_at("id")
     _ = assign(id, tom.id)
-    move_clock(day)
+    set_clock(march(2, "09:00"))
     _ = check_in(tom.client, id)
     expect refusal(cancel(hall.manager, id)) == "already_attended"
     expect cancel(dispatcher(), id).status() == 200 and hall.used() == (0, 0)
@@ -75,7 +75,7 @@ test "when a cancellation races the readings, the tuning is either paid for or n
     (hall, tom) = (open_hall(), add_tuner("tom"))
     id = book(hall.manager, hall.upright, march(2, "09:00")).int_at("id")
     _ = assign(id, tom.id)
-    move_clock(day)
+    set_clock(march(2, "09:00"))
     _ = check_in(tom.client, id)
     statuses = tasks.map_index(2, i => {
       (if i == 0 { record(tom.client, id) } else { cancel(dispatcher(), id) }).status()

@@ -1,9 +1,8 @@
 import keys
-import tasks
-import server/scenarios { day, kill, move_clock, start }
+import server/scenarios { kill, start }
 import ./helpers {
-  add_office_tuner, add_tuner, assign, book, cancel, check_in, dispatcher, march, office_hours,
-  open_hall, record, refusal, released, set_hours, with_london_server,
+  add_office_tuner, add_tuner, assign, cancel, check_in, dispatcher, march, office_hours, open_hall,
+  race, record, refusal, released, set_clock, set_hours, with_london_server,
 }
 
 with scenarios
@@ -31,7 +30,7 @@ test "a visit that has started or was canceled isn't released" {
     ids = ["03:00", "05:00", "07:00", "09:00", "11:00"].map(clock => oak.visit_at(clock))
     for id in ids { _ = assign(id, tom.id) }
     _ = cancel(oak.manager, ids[4])
-    move_clock(day * 28)
+    set_clock(march(1, "09:00"))
     for id in ids[..2] { _ = check_in(tom.client, id) }
     _ = record(tom.client, ids[0])
 
@@ -72,7 +71,7 @@ test "an assignment that races a change of hours is refused or released" {
   with_london_server(() => {
     (oak, tom) = (open_hall(), add_tuner("tom").id)
     id = oak.visit_at("13:00")
-    (assigned, changed) = helpers.race(delay, () => assign(id, tom), () => set_hours(tom, []))
+    (assigned, changed) = race(delay, () => assign(id, tom), () => set_hours(tom, []))
     if assigned.status() == 200 {
       expect released(changed) == [id]
     } else {

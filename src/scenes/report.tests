@@ -1,10 +1,9 @@
 import keys
-import time
-import server/scenarios { Reply, day, kill, move_clock, start }
+import server/scenarios
 import ./helpers {
   add_contract, add_manager, add_piano, add_room, add_tuner, add_venue, assign, book, cancel,
   check_in, dispatcher, march, move, open_hall, open_small_hall, record, report, set_clock,
-  with_london_server, with_server,
+  with_london_server, with_server, with_settings,
 }
 
 with scenarios
@@ -62,14 +61,14 @@ test "a piano counts as tuned from its readings until the next contract year" {
     _ = add_contract(hall.venue, "2028-01-01", 1, 1)
     id = book(hall.manager, hall.upright, march(2, "09:00")).int_at("id")
     _ = assign(id, tom.id)
-    move_clock(day)
+    set_clock(march(2, "09:00"))
     _ = check_in(tom.client, id)
     expect report().int_at("items.0.pianos.size") == 2
 
     _ = record(tom.client, id)
     expect report().int_at("items.size") == 0
 
-    move_clock(day * 310)
+    set_clock("2028-01-06T09:00:00Z")
     expect report().int_at("items.0.pianos.size") == 2
     expect report().json_at("items.0.pianos.0.is_booked") == "false"
   })
@@ -77,11 +76,11 @@ test "a piano counts as tuned from its readings until the next contract year" {
 
 test "the contract year turns at midnight in the firm's time zone" {
   // One zone's midnight comes after UTC's, and the other's before it.
-  (zone, midnight) =
-    each(("America/New_York", "2027-03-03T05:00:00Z"), ("Asia/Tokyo", "2027-03-02T15:00:00Z"))
-  with_server(() => {
-    kill()
-    start(["TIME_ZONE={zone}"])
+  (zone, just_before, just_after) = each(
+    ("America/New_York", march(3, "04:59"), march(3, "05:01")),
+    ("Asia/Tokyo", march(2, "14:59"), march(2, "15:01")),
+  )
+  with_settings(["TIME_ZONE={zone}"], () => {
     (venue, tom) = (add_venue("Elm School"), add_tuner("tom"))
     gym = add_room(venue, "Gym")
     tuned = add_piano(gym, "Tuned", :ordinary)
@@ -91,13 +90,13 @@ test "the contract year turns at midnight in the firm's time zone" {
     id = book(add_manager("ann", venue).client, tuned, march(2, "09:00")).int_at("id")
     _ = assign(id, tom.id)
 
-    move_clock((time.parse(midnight) else panic("that's a time")) - 1m - Clock.now())
+    set_clock(just_before)
     _ = check_in(tom.client, id)
     _ = record(tom.client, id)
     expect report().int_at("items.0.contract_id") == old_year
     expect report().int_at("items.0.pianos.size") == 1
 
-    move_clock(2m)
+    set_clock(just_after)
     expect report().int_at("items.0.contract_id") == new_year
     expect report().int_at("items.0.pianos.size") == 2
   })

@@ -1,10 +1,10 @@
 // The dispatcher retires a piano that a venue no longer has.
 import keys
-import server/scenarios { kill, start }
+import server/scenarios
 import ./helpers {
   Hall, add_piano, add_tuner, assign, book, check_in, dispatcher, march, open_hall, open_small_hall,
   race, record, refusal, report, set_clock, set_retired, stored, void, with_london_server,
-  with_server,
+  with_settings,
 }
 
 with scenarios
@@ -76,9 +76,7 @@ test "a retired piano's readings can still be corrected or voided" {
 }
 
 test "that a piano is retired comes before any other reason to refuse its booking" {
-  with_server(() => {
-    kill()
-    start(["TIME_ZONE=America/New_York"])
+  with_settings(["TIME_ZONE=America/New_York"], () => {
     oak = open_hall(ordinary: 0)
     _ = book(oak.manager, add_piano(oak.stage, "Other", :concert), march(2, "09:00"))
     for (piano, starts_at, code) in [

@@ -2,11 +2,12 @@
 // tests end its token in between.
 import keys
 import tasks
-import server/scenarios { Reply, TestClient, move_clock, wait }
+import server/scenarios { Reply, TestClient, wait }
 import ./helpers {
-  add_contract, add_deputy, add_manager, add_piano, add_tuner, assign, book, check_in,
-  contract_terms, dispatcher, march, named, open_hall, promise, stored, visit_terms, window_terms,
-  with_new_token, with_server,
+  add_contract, add_deputy, add_entry, add_manager, add_piano, add_tuner, assign, book, check_in,
+  contract_terms, dispatcher, entry_terms, hours_terms, march, move_terms, named, office_hours,
+  open_hall, promise, set_clock, stored, tunings_terms, visit_terms, window_terms, with_new_token,
+  with_server,
 }
 
 with scenarios
@@ -48,13 +49,13 @@ fn set_up_requests() -> List<(Int, Text, Text)> {
       id
     }
   ) else panic("there are three")
-  move_clock(48h)
+  set_clock(march(3, "09:00"))
   _ = check_in(with_new_token("tom", tom), begun)
   spare = add_piano(hall.foyer, "Spare", :ordinary)
   renewal = add_contract(hall.venue, "2028-01-01", 1, 1).int_at("id")
   (from, until) = (march(20, "09:00"), march(20, "12:00"))
   window = promise(hall.manager, hall.foyer, from, until).int_at("id")
-  leave = helpers.add_entry(tom, "leave", from, until).int_at("id")
+  leave = add_entry(tom, "leave", from, until).int_at("id")
   (una, empty) = (add_tuner("una"), "\{}")
 
   var requests: List<(Int, Text, Text)> = [
@@ -68,12 +69,12 @@ fn set_up_requests() -> List<(Int, Text, Text)> {
     (dee, "PUT /pianos/{spare}/retired", `{"is_retired":true}`),
     (dee, "DELETE /pianos/{spare}", empty),
     (dee, "POST /contracts", contract_terms(hall.venue, "2029-01-01", 1, 1)),
-    (dee, "PUT /contracts/{renewal}/tunings", helpers.tunings_terms(2, 2)),
+    (dee, "PUT /contracts/{renewal}/tunings", tunings_terms(2, 2)),
     (dee, "DELETE /contracts/{renewal}", empty),
     (dee, "PUT /visits/{later}/tuner", "\{\"tuner_id\":{una.id}}"),
-    (dee, "PUT /tuners/{una.id}/hours", helpers.hours_terms(helpers.office_hours())),
+    (dee, "PUT /tuners/{una.id}/hours", hours_terms(office_hours())),
     (tom, "GET /tuners/{tom}/hours", empty),
-    (dee, "POST /rota-entries", helpers.entry_terms(tom, "overtime", from, until)),
+    (dee, "POST /rota-entries", entry_terms(tom, "overtime", from, until)),
     (dee, "DELETE /rota-entries/{leave}", empty),
     (tom, "GET /rota-entries", empty),
     (dee, "GET /visits/{later}/free-tuners", empty),
@@ -84,7 +85,7 @@ fn set_up_requests() -> List<(Int, Text, Text)> {
     (ann, "POST /quiet-windows", window_terms(hall.stage, from, until)),
     (ann, "DELETE /quiet-windows/{window}", empty),
     (ann, "POST /visits", visit_terms(hall.upright, from)),
-    (ann, "PUT /visits/{later}/time", helpers.move_terms(march(21, "09:00"))),
+    (ann, "PUT /visits/{later}/time", move_terms(march(21, "09:00"))),
     (ann, "POST /visits/{later}/cancel", empty),
     (tom, "POST /visits/{due}/check-in", empty),
     (tom, "PUT /visits/{begun}/readings", `{"pitch_before":437,"pitch_after":440}`),

@@ -2,8 +2,8 @@ import keys
 import tasks
 import server/scenarios { kill, start }
 import ./helpers {
-  add_tuner, assign, cancel, check_in, dispatcher, open_hall, record, refusal, with_london_server,
-  with_server,
+  add_tuner, assign, cancel, check_in, dispatcher, expect_no_start, march, open_hall, record,
+  refusal, set_clock, with_london_server, with_server,
 }
 
 with scenarios
@@ -46,7 +46,7 @@ test "a visit that's over still has to be traveled from" {
     (oak, elm, tom) = (open_hall(), open_hall("Elm"), add_tuner("tom"))
     (done, next) = (oak.visit_at("09:00"), elm.visit_at("10:30"))
     _ = assign(done, tom.id)
-    scenarios.move_clock(scenarios.day * 28 + 1h)
+    set_clock(march(1, "10:00"))
     _ = check_in(tom.client, done)
     expect record(tom.client, done).status() == 200
     expect refusal(assign(next, tom.id)) == "no_travel_time"
@@ -79,10 +79,5 @@ test "no travel time is kept by default, and setting one undoes no assignment" {
 
 test "the server doesn't start with a travel time that isn't 0 to 240 minutes" {
   minutes = each("-1", "241", "1.5", "soon")
-  with_server(() => {
-    kill()
-    since = scenarios.checkpoint()
-    start(["TRAVEL_MINUTES={minutes}"])
-    expect since.exit_codes() == [2] and since.was_logged("TRAVEL_MINUTES")
-  })
+  expect_no_start(["TRAVEL_MINUTES={minutes}"], "TRAVEL_MINUTES")
 }
