@@ -9,9 +9,9 @@ import server/scenarios { Reply, TestClient, anonymous, move_clock }
 import server/test_db
 import /src/hours { Weekday }
 import ./helpers {
-  add_entry, add_manager, add_piano, add_tuner, assign, book, cancel, check_in, dispatcher, march,
-  move, office_hours, open_hall, promise, record, set_clock, set_hours, set_retired, set_tunings,
-  stored, void, with_server,
+  add_entry, add_manager, add_piano, add_tuner, assign, cancel, check_in, dispatcher, march, move,
+  open_hall, promise, record, set_clock, set_hours, set_retired, set_tunings, stored, void,
+  weekdays_with_lunch, with_server,
 }
 
 with scenarios
@@ -27,8 +27,7 @@ fn set_up_venue(name: Str) -> Customer {
   _ = dispatcher().post("/accounts", `{"name":"Deputy","role":"dispatcher"}`)
   var visits = List<Int>()
   for _ in 0..4 {
-    id = book(hall.manager, hall.upright, time.format(Clock.now() + 1m)).int_at("id")
-    _ = assign(id, tuner.id)
+    id = hall.assigned(hall.upright, time.format(Clock.now() + 1m), tuner.id)
     move_clock(2h)
     visits.push(id)
   }
@@ -36,9 +35,9 @@ fn set_up_venue(name: Str) -> Customer {
   for id in visits[..3] { _ = check_in(tuner.client, id) }
   for id in visits[..2] { _ = record(tuner.client, id) }
   _ = void(dispatcher(), visits[0])
-  _ = cancel(hall.manager, book(hall.manager, hall.grand, march(3, "09:00")).int_at("id"))
-  _ = assign(book(hall.manager, hall.grand, march(4, "09:00")).int_at("id"), colleague.id)
-  waiting = book(hall.manager, hall.grand, march(5, "13:00")).int_at("id")
+  _ = cancel(hall.manager, hall.booked(hall.grand, march(3, "09:00")))
+  _ = hall.assigned(hall.grand, march(4, "09:00"), colleague.id)
+  waiting = hall.booked(hall.grand, march(5, "13:00"))
   _ = move(hall.manager, waiting, march(5, "09:00"))
   _ = promise(hall.manager, hall.foyer, march(5, "09:00"), march(5, "12:00"))
   _ = set_hours(tuner.id, Weekday.all.map(day => "{day} 00:00 24:00"))
@@ -47,7 +46,7 @@ fn set_up_venue(name: Str) -> Customer {
   }
 
   _ = set_tunings(hall.contract, 7, 3)
-  _ = set_hours(colleague.id, office_hours())
+  _ = set_hours(colleague.id, weekdays_with_lunch)
   _ = hall.manager.get("/pianos/{hall.upright}/free-times?from=2027-03-08&to=2027-03-08")
 
   readings: Sql = "select id, pitch_before, pitch_after from visit where pitch_before is not null"
@@ -106,9 +105,8 @@ fn expect_refused(callers: [(TestClient, Int)], send: fn(TestClient) -> Reply) {
 test "only the dispatcher assigns a tuner or deletes a piano, and nothing else changes" {
   with_server(() => {
     (oak, elm, tom, una) = (open_hall(), open_hall("Elm"), add_tuner("tom"), add_tuner("una"))
-    id = book(oak.manager, oak.upright, march(2, "09:00")).int_at("id")
-    _ = assign(id, tom.id)
-    _ = assign(book(elm.manager, elm.upright, march(3, "09:00")).int_at("id"), una.id)
+    id = oak.assigned(oak.upright, march(2, "09:00"), tom.id)
+    _ = elm.assigned(elm.upright, march(3, "09:00"), una.id)
     others = [
       (oak.manager, 403),
       (elm.manager, 403),
@@ -132,13 +130,9 @@ test "only the dispatcher assigns a tuner or deletes a piano, and nothing else c
 test "nobody else records or corrects a tuner's readings, and they touch no other visit" {
   with_server(() => {
     (oak, elm, tom, una) = (open_hall(), open_hall("Elm"), add_tuner("tom"), add_tuner("una"))
-    id = book(oak.manager, oak.upright, march(2, "09:00")).int_at("id")
-    beside = book(oak.manager, oak.grand, march(2, "09:00")).int_at("id")
-    set_clock(march(2, "09:00"))
-    for (visit, tuner) in [(id, tom), (beside, una)] {
-      _ = assign(visit, tuner.id)
-      _ = check_in(tuner.client, visit)
-    }
+    id = oak.assigned(oak.upright, march(2, "09:00"), tom.id)
+    _ = oak.attended(oak.grand, march(2, "09:00"), una)
+    _ = check_in(tom.client, id)
 
     others = [
       (oak.manager, 403),

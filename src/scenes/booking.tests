@@ -58,7 +58,7 @@ test "only the venue's manager books, and not in the past" {
     expect book(bo, hall.upright, march(2, "09:00")).status() == 404
     expect book(dispatcher(), hall.upright, march(2, "09:00")).status() == 403
     expect refusal(book(hall.manager, hall.upright, march(1, "08:00"))) == "in_the_past"
-    id = book(hall.manager, hall.upright, march(2, "09:00")).int_at("id")
+    id = hall.booked(hall.upright, march(2, "09:00"))
     expect bo.get("/visits/{id}").status() == 404 and bo.get("/visits").int_at("items.size") == 0
     expect refusal(dispatcher().delete("/pianos/{hall.upright}")) == "has_visits"
     expect refusal(dispatcher().delete("/contracts/{hall.contract}")) == "has_visits"

@@ -4,9 +4,9 @@ import keys { FakeKeys }
 import time
 import server/scenarios
 import ./helpers {
-  Hall, add_contract, add_tuner, assign, book, cancel, check_in, dispatcher, expect_no_start, march,
-  move, open_hall, promise, record, refusal, report, set_clock, set_hours, set_retired, set_tunings,
-  void, with_london_server,
+  Hall, add_contract, add_tuner, assign, book, cancel, dispatcher, expect_no_start, march, move,
+  open_hall, promise, refusal, report, set_clock, set_hours, set_retired, set_tunings, void,
+  with_london_server,
 }
 
 with scenarios
@@ -33,7 +33,7 @@ test "free times, a booking and a move agree that two overlapping windows don't 
       == "08:00 08:30 09:00 10:00 10:30 11:00"
 
     expect refusal(book(oak.manager, oak.grand, march(1, "09:30"))) == "not_quiet"
-    id = book(oak.manager, oak.grand, march(1, "10:30")).int_at("id")
+    id = oak.booked(oak.grand, march(1, "10:30"))
     expect move(oak.manager, id, march(1, "09:00")).status() == 200
     expect refusal(move(oak.manager, id, march(1, "09:30"))) == "not_quiet"
   })
@@ -53,7 +53,7 @@ test "an assignment is refused for an unknown tuner, then for its visit, then fo
   with_london_server(() => {
     (oak, tom) = (open_oak(), add_tuner("tom").id)
     _ = set_hours(tom, [])
-    id = book(oak.manager, oak.upright, march(1, "09:00")).int_at("id")
+    id = oak.booked(oak.upright, march(1, "09:00"))
     expect refusal(assign(id, tom)) == "off_duty"
     _ = cancel(oak.manager, id)
     expect refusal(assign(id, tom)) == "already_canceled"
@@ -88,7 +88,7 @@ test "a missed concert visit lists its venue with every untuned piano, and only 
 test "last year's visit can be voided and its contract corrected, without changing this year" {
   with_london_server(() => {
     oak = open_oak()
-    id = oak.tune_at("09:00", add_tuner("tom"))
+    id = oak.completed(oak.upright, march(1, "09:00"), add_tuner("tom"))
     _ = add_contract(oak.venue, "2028-01-01", 1, 1)
     set_clock("2028-01-03T09:00:00Z")
     before = report()
@@ -107,7 +107,7 @@ test "last year's visit can be voided and its contract corrected, without changi
 test "a visit that was missed last year stops a retirement until it's canceled" {
   with_london_server(() => {
     oak = open_oak()
-    id = book(oak.manager, oak.upright, march(1, "09:00")).int_at("id")
+    id = oak.booked(oak.upright, march(1, "09:00"))
     set_clock("2028-01-03T09:00:00Z")
     expect refusal(set_retired(oak.upright, true)) == "has_visits"
     expect cancel(oak.manager, id).status() == 200
@@ -122,11 +122,7 @@ test "a void needs no quiet window, and can be sent again under its key" {
   with_london_server(() => {
     (oak, tom) = (open_oak(), add_tuner("tom"))
     window = promise(oak.manager, oak.stage, march(1, "09:00"), march(1, "11:00")).int_at("id")
-    id = book(oak.manager, oak.grand, march(1, "09:00")).int_at("id")
-    _ = assign(id, tom.id)
-    set_clock(march(1, "09:00"))
-    _ = check_in(tom.client, id)
-    _ = record(tom.client, id)
+    id = oak.completed(oak.grand, march(1, "09:00"), tom)
     expect oak.manager.delete("/quiet-windows/{window}").status() == 204
 
     client = dispatcher().with_header("idempotency-key", "k")

@@ -12,9 +12,7 @@ with Keys, keys.KeyChecks = helpers.fake_keys()
 test "an allowance can be corrected, but not to less than has been used" {
   with_london_server(() => {
     oak = open_small_hall(40)
-    ids = ["09:00", "11:00", "13:00"].map(
-      clock => book(oak.manager, oak.upright, march(1, clock)).int_at("id")
-    )
+    ids = ["09:00", "11:00", "13:00"].map(clock => oak.booked(oak.upright, march(1, clock)))
     _ = cancel(oak.manager, ids[0])
     visits = dispatcher().get("/visits").body
 
@@ -97,7 +95,7 @@ test "of a move to next year and a correction of that year to no tunings, one is
   with_london_server(() => {
     oak = open_small_hall()
     renewal = add_contract(oak.venue, "2028-01-01", 1, 0).int_at("id")
-    id = book(oak.manager, oak.upright, march(1, "09:00")).int_at("id")
+    id = oak.booked(oak.upright, march(1, "09:00"))
     (moved, corrected) = race(
       delay,
       () => move(oak.manager, id, "2028-03-01T09:00:00Z"),

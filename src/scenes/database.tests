@@ -51,7 +51,7 @@ test "the database refuses a write that breaks a rule" {
     (hall, tom) = (open_hall(), add_tuner("tom"))
     _ = add_tuner("una")
     wanted = [(hall.upright, 2), (hall.upright, 3), (hall.grand, 2), (hall.grand, 3)]
-    ids = wanted.map(((piano, day)) => book(hall.manager, piano, march(day, "09:00")).int_at("id"))
+    ids = wanted.map(((piano, day)) => hall.booked(piano, march(day, "09:00")))
 
     _ = assign(ids[0], tom.id)
     _ = cancel(hall.manager, ids[3])
@@ -140,8 +140,7 @@ test "the database moves no visit that has been attended or canceled" {
   ending = each("attended", "completed", "canceled")
   with_server(() => {
     (hall, tom) = (open_hall(), add_tuner("tom"))
-    id = book(hall.manager, hall.upright, march(3, "09:00")).int_at("id")
-    _ = assign(id, tom.id)
+    id = hall.assigned(hall.upright, march(3, "09:00"), tom.id)
     expect failure_of(move_to("2027-03-02", hall.contract)) is none
     for status in ["attended", "canceled"] {
       expect_broken("only_a_waiting_visit_moves", move_to("2027-03-04", hall.contract, status))
@@ -181,7 +180,7 @@ test "the database keeps a visit to its piano's class, and its venue's contract"
 test "the database takes readings only after a check-in, and keeps the tuner who made it" {
   with_server(() => {
     (hall, tom, una) = (open_hall(), add_tuner("tom").id, add_tuner("una").id)
-    _ = assign(book(hall.manager, hall.upright, march(2, "09:00")).int_at("id"), tom)
+    _ = hall.assigned(hall.upright, march(2, "09:00"), tom)
     readings: sql.Statement =
       "update visit set status = 'completed', pitch_before = 437, pitch_after = 440"
     expect_broken("status_moves_forward_or_is_released", readings)
@@ -347,8 +346,7 @@ test "a visit that the first release booked can be moved" {
 test "the database lets a visit step back only from assigned to requested, with no tuner" {
   with_server(() => {
     (hall, tom) = (open_hall(), add_tuner("tom").id)
-    id = book(hall.manager, hall.upright, march(2, "09:00")).int_at("id")
-    _ = assign(id, tom)
+    id = hall.assigned(hall.upright, march(2, "09:00"), tom)
     release: sql.Statement = "update visit set status = 'requested', tuner_id = null"
     expect_broken("fits_its_status", "update visit set status = 'requested'")
     expect failure_of(release) is none
@@ -362,7 +360,7 @@ test "the database lets a visit step back only from assigned to requested, with 
 test "the database lets a canceled visit have only the readings that it was voided with" {
   with_server(() => {
     (hall, tom) = (open_hall(), add_tuner("tom").id)
-    _ = assign(book(hall.manager, hall.upright, march(2, "09:00")).int_at("id"), tom)
+    _ = hall.assigned(hall.upright, march(2, "09:00"), tom)
     expect failure_of("update visit set status = 'attended'") is none
     expect_broken(
       "readings_change_by_recording",
@@ -387,7 +385,7 @@ test "the database lets a canceled visit have only the readings that it was void
 test "the database leaves a retired piano no visit that's still to be done" {
   with_server(() => {
     hall = open_hall()
-    id = book(hall.manager, hall.upright, march(2, "09:00")).int_at("id")
+    id = hall.booked(hall.upright, march(2, "09:00"))
     expect_broken("retired_piano_has_no_work", "update piano set is_retired = true")
 
     _ = cancel(hall.manager, id)

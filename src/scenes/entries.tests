@@ -1,9 +1,9 @@
 import keys
 import server/scenarios
 import ./helpers {
-  add_contract, add_entry, add_office_tuner, add_tuner, assign, book, dispatcher, entry_terms,
-  march, open_hall, race, refusal, released, remove_entry, set_clock, set_hours, stored,
-  with_london_server,
+  add_contract, add_entry, add_tuner, add_tuner_working, assign, dispatcher, entry_terms, march,
+  open_hall, race, refusal, released, remove_entry, set_clock, set_hours, stored,
+  weekdays_with_lunch, with_london_server,
 }
 
 with scenarios
@@ -59,7 +59,11 @@ test "only the dispatcher writes entries, which have to be well formed and a tun
 
 test "overtime joins the hours on either side of it, for its own tuner" {
   with_london_server(() => {
-    (oak, tom, una) = (open_hall(), add_office_tuner("tom").id, add_office_tuner("una").id)
+    (oak, tom, una) = (
+      open_hall(),
+      add_tuner_working("tom", weekdays_with_lunch).id,
+      add_tuner_working("una", weekdays_with_lunch).id,
+    )
     id = oak.visit_at("11:00")
     expect refusal(assign(id, una)) == "off_duty"
     _ = add_entry(una, "overtime", march(1, "12:00"), march(1, "13:00"))
@@ -70,7 +74,7 @@ test "overtime joins the hours on either side of it, for its own tuner" {
 
 test "leave releases the visits in it that haven't started, and removing it reassigns none" {
   with_london_server(() => {
-    (oak, tom) = (open_hall(ordinary: 9), add_office_tuner("tom"))
+    (oak, tom) = (open_hall(ordinary: 9), add_tuner_working("tom", weekdays_with_lunch))
     ids = ["09:00", "10:30", "13:00", "14:30"].map(clock => oak.visit_at(clock))
     for id in ids { _ = assign(id, tom.id) }
     set_clock(march(1, "09:10"))
@@ -96,8 +100,8 @@ test "leave releases the visits in it that haven't started, and removing it reas
 
 test "a night visit is released with the hours or overtime that it needed" {
   with_london_server(() => {
-    (oak, una) = (open_hall(), add_office_tuner("una").id)
-    id = book(oak.manager, oak.grand, march(5, "23:00")).int_at("id")
+    (oak, una) = (open_hall(), add_tuner_working("una", weekdays_with_lunch).id)
+    id = oak.booked(oak.grand, march(5, "23:00"))
     _ = set_hours(una, ["fri 22:00 24:00", "sat 00:00 02:00"])
     expect assign(id, una).status() == 200 and released(set_hours(una, [])) == [id]
 
@@ -114,10 +118,7 @@ test "leave of any length is taken from a tuner whose hours were never set" {
   with_london_server(() => {
     (oak, tom) = (open_hall(), add_tuner("tom").id)
     _ = add_contract(oak.venue, "9998-12-31", 1, 0)
-    ids = [
-      oak.visit_at("03:00"),
-      book(oak.manager, oak.upright, "9998-12-31T23:59:00Z").int_at("id"),
-    ]
+    ids = [oak.visit_at("03:00"), oak.booked(oak.upright, "9998-12-31T23:59:00Z")]
     for id in ids { _ = assign(id, tom) }
     expect released(add_entry(tom, "leave", "0001-01-01T00:00:00Z", "9998-12-31T23:59:59Z")) == ids
     for id in ids { expect refusal(assign(id, tom)) == "off_duty" }
@@ -127,7 +128,7 @@ test "leave of any length is taken from a tuner whose hours were never set" {
 test "an assignment that races new leave, or the end of overtime, is refused or released" {
   (is_leave, delay) = (each(true, false), each(-8..=8))
   with_london_server(() => {
-    (oak, tom) = (open_hall(), add_office_tuner("tom").id)
+    (oak, tom) = (open_hall(), add_tuner_working("tom", weekdays_with_lunch).id)
     overtime = add_entry(tom, "overtime", march(1, "12:00"), march(1, "13:00")).int_at("id")
     id = oak.visit_at(if is_leave { "13:00" } else { "12:00" })
     (assigned, changed) = race(
@@ -152,7 +153,7 @@ test "an assignment that races new leave, or the end of overtime, is refused or 
 test "whatever fails in that race, no visit is left assigned during leave" {
   set_time_limit(5m)
   with_london_server(() => {
-    (oak, tom) = (open_hall(), add_office_tuner("tom").id)
+    (oak, tom) = (open_hall(), add_tuner_working("tom", weekdays_with_lunch).id)
     id = oak.visit_at("13:00")
     _ = simulate(only: [:lost_request, :lost_reply, :crash], () => {
       race(

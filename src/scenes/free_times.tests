@@ -3,8 +3,9 @@ import keys
 import time
 import server/scenarios { Reply, TestClient }
 import ./helpers {
-  add_contract, add_entry, add_office_tuner, add_tuner, assign, book, cancel, dispatcher, march,
-  open_hall, promise, refusal, remove_entry, set_clock, with_london_server, with_settings,
+  add_contract, add_entry, add_tuner, add_tuner_working, assign, book, cancel, dispatcher, march,
+  open_hall, promise, refusal, remove_entry, set_clock, weekdays_with_lunch, with_london_server,
+  with_settings,
 }
 
 with scenarios
@@ -40,11 +41,14 @@ const all_day = "{morning} 13:00 13:30 14:00 14:30 15:00 15:30"
 test "a time is offered while the free tuners outnumber the requests that would clash" {
   with_london_server(() => {
     (oak, elm) = (open_hall(), open_hall("Elm"))
-    (tom, una) = (add_office_tuner("tom").id, add_office_tuner("una").id)
+    (tom, una) = (
+      add_tuner_working("tom", weekdays_with_lunch).id,
+      add_tuner_working("una", weekdays_with_lunch).id,
+    )
     leave = add_entry(una, "leave", march(1, "00:00"), march(2, "00:00")).int_at("id")
     expect on_monday(oak.manager, oak.upright) == all_day
 
-    elms = book(elm.manager, elm.upright, march(1, "13:00")).int_at("id")
+    elms = elm.booked(elm.upright, march(1, "13:00"))
     expect on_monday(oak.manager, oak.upright) == "{morning} 15:00 15:30"
     _ = assign(elms, tom)
     expect on_monday(oak.manager, oak.upright) == "{morning} 15:00 15:30"
@@ -61,7 +65,7 @@ test "a request in another room needs no travel, and a canceled one needs no tun
   with_london_server(() => {
     oak = open_hall()
     expect on_monday(oak.manager, oak.upright) == ""
-    _ = add_office_tuner("tom")
+    _ = add_tuner_working("tom", weekdays_with_lunch)
     id = oak.visit_at("13:00")
     expect on_monday(oak.manager, oak.upright) == "{morning} 14:30 15:00 15:30"
     _ = cancel(oak.manager, id)
@@ -88,7 +92,7 @@ test "visits on the days before and after are counted" {
 test "a concert piano is offered only inside a quiet window, while its allowance lasts" {
   with_london_server(() => {
     oak = open_hall(concert: 1)
-    for name in ["tom", "una"] { _ = add_office_tuner(name) }
+    for name in ["tom", "una"] { _ = add_tuner_working(name, weekdays_with_lunch) }
     _ = oak.manager.delete("/quiet-windows/{oak.window}")
     window = promise(oak.manager, oak.stage, march(1, "09:15"), march(1, "12:00")).int_at("id")
     expect on_monday(oak.manager, oak.grand) == "09:30 10:00"
@@ -96,7 +100,7 @@ test "a concert piano is offered only inside a quiet window, while its allowance
       == "2027-03-01T11:30:00.000Z"
 
     _ = promise(oak.manager, oak.stage, march(2, "09:00"), march(2, "12:00"))
-    spent = book(oak.manager, oak.grand, march(2, "09:00")).int_at("id")
+    spent = oak.booked(oak.grand, march(2, "09:00"))
     expect on_monday(oak.manager, oak.grand) == ""
     _ = cancel(oak.manager, spent)
     expect book(oak.manager, oak.grand, march(1, "09:30")).status() == 201
@@ -107,7 +111,7 @@ test "a concert piano is offered only inside a quiet window, while its allowance
 test "times are offered only under a contract" {
   with_london_server(() => {
     oak = open_hall()
-    for name in ["tom", "una"] { _ = add_office_tuner(name) }
+    for name in ["tom", "una"] { _ = add_tuner_working(name, weekdays_with_lunch) }
     starts = offers(oak.manager, oak.upright, "2027-12-31", "2028-01-03")
     expect starts.size == 10 and starts.all(at => "{time.date(at)}" == "2027-12-31")
     _ = add_contract(oak.venue, "2028-01-01", 1, 0)
@@ -117,8 +121,8 @@ test "times are offered only under a contract" {
 
 test "a piano's manager or the dispatcher may ask about 1 to 31 dates" {
   with_london_server(() => {
-    (oak, elm, tom) = (open_hall(), open_hall("Elm"), add_office_tuner("tom"))
-    _ = assign(book(oak.manager, oak.upright, "2027-04-01T09:00:00Z").int_at("id"), tom.id)
+    (oak, elm, tom) = (open_hall(), open_hall("Elm"), add_tuner_working("tom", weekdays_with_lunch))
+    _ = oak.assigned(oak.upright, "2027-04-01T09:00:00Z", tom.id)
     expect ask(elm.manager, oak.upright, "2027-03-01", "2027-03-01").status() == 404
     expect ask(tom.client, oak.upright, "2027-03-01", "2027-03-01").status() == 403
     expect ask(dispatcher(), 99, "2027-03-01", "2027-03-01").status() == 404

@@ -2,8 +2,8 @@ import json { Json }
 import keys
 import server/scenarios
 import ./helpers {
-  add_entry, add_office_tuner, add_tuner, assign, cancel, dispatcher, march, open_hall, refusal,
-  set_hours, with_london_server,
+  add_entry, add_tuner, add_tuner_working, assign, cancel, dispatcher, march, open_hall, refusal,
+  set_hours, weekdays_with_lunch, with_london_server,
 }
 
 with scenarios
@@ -19,7 +19,10 @@ fn free_for(visit: Int) -> List<Text> {
 test "the free tuners are those whom assigning would accept" {
   with_london_server(() => {
     (oak, elm) = (open_hall(), open_hall("Elm"))
-    (tom, una) = (add_office_tuner("tom").id, add_office_tuner("una").id)
+    (tom, una) = (
+      add_tuner_working("tom", weekdays_with_lunch).id,
+      add_tuner_working("una", weekdays_with_lunch).id,
+    )
     toms = oak.visit_at("13:00")
     _ = assign(toms, tom)
     expect free_for(toms) == ["tom", "una"] and free_for(oak.visit_at("14:30")) == ["tom", "una"]

@@ -144,9 +144,9 @@ pub fn set_tunings(contract: Int, ordinary: Int, concert: Int) -> Reply {
 // A time in March 2027, in UTC.
 pub fn march(day: Int, clock: Str) -> Text { "2027-03-{day.zero_pad(2)}T{clock}:00Z" }
 
-pub fn set_clock(to: Str) {
-  move_clock((time.parse(to) else panic("that's a time")) - Clock.now())
-}
+fn parse_time(text: Str) -> Moment { time.parse(text) else panic("that's a time") }
+
+pub fn set_clock(to: Str) { move_clock(parse_time(to) - Clock.now()) }
 
 pub fn window_terms(room: Int, from: Str, until: Str) -> Text {
   json.object().put("room_id", room).put("starts_at", from).put("ends_at", until).finish()
@@ -206,12 +206,6 @@ pub fn Hall.used(self) -> (Int, Int) {
   (listed.int_at("items.0.ordinary_used"), listed.int_at("items.0.concert_used"))
 }
 
-// Books a visit in March, in a room of its own, and returns its id.
-pub fn Hall.visit_at(self, clock: Str, day: Int = 1) -> Int {
-  piano = add_piano(add_room(@venue, "Studio"), "Spinet", :ordinary)
-  book(@manager, piano, march(day, clock)).int_at("id")
-}
-
 pub fn assign(visit: Int, tuner: Int) -> Reply {
   dispatcher().put("/visits/{visit}/tuner", json.object().put("tuner_id", tuner).finish())
 }
@@ -232,18 +226,40 @@ pub fn record(client: TestClient, visit: Int, before: Str = "437.5", after: Str 
   client.put("/visits/{visit}/readings", "\{\"pitch_before\":{before},\"pitch_after\":{after}}")
 }
 
-// Books the upright for that time on March 1, waits until then, and has the tuner record 438
-// and 440.
-pub fn Hall.tune_at(self, clock: Str, tuner: User) -> Int {
-  id = book(@manager, @upright, march(1, clock)).int_at("id")
-  _ = assign(id, tuner.id)
-  set_clock(march(1, clock))
-  _ = check_in(tuner.client, id)
+pub fn void(client: TestClient, visit: Int) -> Reply { client.post("/visits/{visit}/void", "") }
+
+// Each of these four books a visit, takes it as far as its name says, and returns its id.
+pub fn Hall.booked(self, piano: Int, starts_at: Str) -> Int {
+  book(@manager, piano, starts_at).int_at("id")
+}
+
+pub fn Hall.assigned(self, piano: Int, starts_at: Str, tuner: Int) -> Int {
+  id = @booked(piano, starts_at)
+  expect assign(id, tuner).status() == 200
+  id
+}
+
+// It sets the clock to the visit's start, or waits if that's within a second. The privacy tests
+// rely on the wait, since their second world makes up for time that's spent, but not for a clock
+// that's set.
+pub fn Hall.attended(self, piano: Int, starts_at: Str, tuner: User) -> Int {
+  id = @assigned(piano, starts_at, tuner.id)
+  if parse_time(starts_at) <= Clock.now() + 1s { scenarios.wait(1s) } else { set_clock(starts_at) }
+  expect check_in(tuner.client, id).status() == 200
+  id
+}
+
+// Its readings are 438 and 440.
+pub fn Hall.completed(self, piano: Int, starts_at: Str, tuner: User) -> Int {
+  id = @attended(piano, starts_at, tuner)
   expect record(tuner.client, id, "438", "440").status() == 200
   id
 }
 
-pub fn void(client: TestClient, visit: Int) -> Reply { client.post("/visits/{visit}/void", "") }
+// Books a visit in March to a new piano, in a room of its own, and returns its id.
+pub fn Hall.visit_at(self, clock: Str, day: Int = 1) -> Int {
+  @booked(add_piano(add_room(@venue, "Studio"), "Spinet", :ordinary), march(day, clock))
+}
 
 pub fn report(query: Str = "") -> Reply { dispatcher().get("/reports/untuned{query}") }
 
@@ -278,21 +294,16 @@ pub fn remove_entry(id: Int) -> Reply { dispatcher().delete("/rota-entries/{id}"
 
 pub fn released(reply: Reply) -> List<Int> { json.decode<List<Int>>(reply.json_at("released")) }
 
-pub fn office_hours() -> List<Text> {
-  ["mon", "tue", "wed", "thu", "fri"].flat_map(day => ["{day} 09:00 12:00", "{day} 13:00 17:00"])
-}
+const weekdays: List<Text> = ["mon", "tue", "wed", "thu", "fri"]
 
-// They work Monday to Friday, 09:00 to 17:00, with no break.
-pub fn add_weekday_tuner(name: Str) -> User {
+pub const weekdays_without_lunch: List<Text> = weekdays.map(day => "{day} 09:00 17:00")
+
+pub const weekdays_with_lunch: List<Text> =
+  weekdays.flat_map(day => ["{day} 09:00 12:00", "{day} 13:00 17:00"])
+
+pub fn add_tuner_working(name: Str, shifts: [Text]) -> User {
   tuner = add_tuner(name)
-  shifts = ["mon", "tue", "wed", "thu", "fri"].map(day => "{day} 09:00 17:00")
   expect set_hours(tuner.id, shifts).status() == 200
-  tuner
-}
-
-pub fn add_office_tuner(name: Str) -> User {
-  tuner = add_tuner(name)
-  expect set_hours(tuner.id, office_hours()).status() == 200
   tuner
 }
 

@@ -1,8 +1,8 @@
 import keys
 import server/scenarios
 import ./helpers {
-  add_office_tuner, add_tuner, assign, book, dispatcher, hours_terms, march, office_hours,
-  open_hall, refusal, set_hours, stored, with_london_server,
+  add_tuner, add_tuner_working, assign, dispatcher, hours_terms, march, open_hall, refusal,
+  set_hours, stored, weekdays_with_lunch, with_london_server,
 }
 
 with scenarios
@@ -14,7 +14,7 @@ test "hours are replaced whole, and read back as they were sent" {
     path = "/tuners/{tom.id}/hours"
     expect tom.client.get(path).body == "\{}"
     weeks: List<List<Text>> = [
-      office_hours(),
+      weekdays_with_lunch,
       ["sun 22:00 24:00", "mon 00:00 09:30", "mon 08:00 10:00"],
       [],
     ]
@@ -28,7 +28,11 @@ test "hours are replaced whole, and read back as they were sent" {
 
 test "only the dispatcher sets hours, and a tuner reads just their own" {
   with_london_server(() => {
-    (elm, tom, una) = (open_hall("Elm"), add_office_tuner("tom"), add_office_tuner("una"))
+    (elm, tom, una) = (
+      open_hall("Elm"),
+      add_tuner_working("tom", weekdays_with_lunch),
+      add_tuner_working("una", weekdays_with_lunch),
+    )
     before = stored()
     expect elm.manager.get("/tuners/{tom.id}/hours").status() == 403
     expect tom.client.get("/tuners/{una.id}/hours").status() == 404
@@ -48,7 +52,7 @@ test "only the dispatcher sets hours, and a tuner reads just their own" {
 
 test "bad hours are refused, and leave the old ones as they were" {
   with_london_server(() => {
-    tom = add_office_tuner("tom").id
+    tom = add_tuner_working("tom", weekdays_with_lunch).id
     before = stored()
     for bad in ["mon 17:00 09:00", "mon 09:00 09:00", "mon 09:00 24:01", "day 09:00 17:00"] {
       expect set_hours(tom, ["tue 09:00 17:00", "{bad}"]).status() == 400
@@ -64,7 +68,7 @@ test "bad hours are refused, and leave the old ones as they were" {
 
 test "a tuner is assigned only inside their hours, as the clocks show them" {
   with_london_server(() => {
-    (oak, tom) = (open_hall(ordinary: 9), add_office_tuner("tom").id)
+    (oak, tom) = (open_hall(ordinary: 9), add_tuner_working("tom", weekdays_with_lunch).id)
     expect assign(oak.visit_at("10:30"), tom).status() == 200
 
     // The first also overlaps Tom's visit. The clocks go forward on March 28.
@@ -82,7 +86,7 @@ test "hours join across midnight, even at the end of the week" {
   (evening, morning, day) = each(("fri", "sat", 5), ("sun", "mon", 7))
   with_london_server(() => {
     (oak, una) = (open_hall(), add_tuner("una").id)
-    id = book(oak.manager, oak.grand, march(day, "23:00")).int_at("id")
+    id = oak.booked(oak.grand, march(day, "23:00"))
     _ = set_hours(una, [])
     expect refusal(assign(id, una)) == "off_duty"
     _ = set_hours(una, ["{evening} 22:00 23:59", "{morning} 00:00 02:00"])

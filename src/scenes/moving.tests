@@ -2,8 +2,9 @@ import keys
 import server/scenarios { TestClient, kill, start }
 import server/test_db
 import ./helpers {
-  add_contract, add_entry, add_weekday_tuner, assign, book, cancel, check_in, dispatcher, march,
-  move, open_hall, promise, record, refusal, set_clock, set_hours, stored, with_london_server,
+  add_contract, add_entry, add_tuner_working, assign, book, cancel, check_in, dispatcher, march,
+  move, open_hall, promise, record, refusal, set_clock, set_hours, stored, weekdays_without_lunch,
+  with_london_server,
 }
 
 with scenarios
@@ -20,7 +21,7 @@ fn refused_move(client: TestClient, visit: Int, starts_at: Str) -> Text {
 test "a venue that has booked its last tuning can move it, and it stays the same visit" {
   with_london_server(() => {
     oak = open_hall(ordinary: 1)
-    id = book(oak.manager, oak.upright, march(1, "10:00")).int_at("id")
+    id = oak.booked(oak.upright, march(1, "10:00"))
     moved = move(oak.manager, id, march(2, "14:00"))
     expect moved.status() == 200 and moved.int_at("id") == id
     expect moved.int_at("piano_id") == oak.upright and moved.text_at("day") == "2027-03-02"
@@ -33,7 +34,7 @@ test "a venue that has booked its last tuning can move it, and it stays the same
 test "another visit in the room stops a move, but its own old time doesn't, and is then free" {
   with_london_server(() => {
     oak = open_hall()
-    id = book(oak.manager, oak.upright, march(1, "09:00")).int_at("id")
+    id = oak.booked(oak.upright, march(1, "09:00"))
     _ = book(oak.manager, oak.upright, march(1, "13:00"))
     expect move(oak.manager, id, march(1, "09:30")).status() == 200
     expect refused_move(oak.manager, id, march(1, "11:31")) == "room_taken"
@@ -49,10 +50,10 @@ test "another visit in the room stops a move, but its own old time doesn't, and 
 
 test "a concert visit moves only into a quiet window, and then needs that one" {
   with_london_server(() => {
-    (oak, tom) = (open_hall(), add_weekday_tuner("tom"))
+    (oak, tom) = (open_hall(), add_tuner_working("tom", weekdays_without_lunch))
     morning = promise(oak.manager, oak.stage, march(1, "09:00"), march(1, "12:00")).int_at("id")
     afternoon = promise(oak.manager, oak.stage, march(1, "14:00"), march(1, "16:00")).int_at("id")
-    id = book(oak.manager, oak.grand, march(1, "09:00")).int_at("id")
+    id = oak.booked(oak.grand, march(1, "09:00"))
     as_assigned = assign(id, tom.id).body
     for client in [oak.manager, dispatcher()] {
       expect refused_move(client, id, march(1, "10:01")) == "not_quiet"
@@ -69,7 +70,7 @@ test "a manager's move takes the tuner away, unless it names the time that the v
   // It's still ahead, under way or over.
   (now, new_day) = each(("2027-02-01T09:01:00Z", 1), (march(1, "09:00"), 1), (march(2, "09:00"), 2))
   with_london_server(() => {
-    (oak, tom) = (open_hall(), add_weekday_tuner("tom"))
+    (oak, tom) = (open_hall(), add_tuner_working("tom", weekdays_without_lunch))
     id = oak.visit_at("09:00")
     as_assigned = assign(id, tom.id).body
     set_clock(now)
@@ -88,8 +89,9 @@ test "the dispatcher's move keeps the tuner just if they could be assigned the n
   (clock, is_kept) =
     each(("09:30", true), ("12:00", true), ("08:00", false), ("12:01", false), ("14:00", false))
   with_london_server(() => {
-    (oak, elm, tom) = (open_hall(), open_hall("Elm"), add_weekday_tuner("tom"))
-    _ = add_weekday_tuner("una")
+    (oak, elm, tom) =
+      (open_hall(), open_hall("Elm"), add_tuner_working("tom", weekdays_without_lunch))
+    _ = add_tuner_working("una", weekdays_without_lunch)
     (id, other) = (oak.visit_at("09:00"), elm.visit_at("14:00"))
     _ = assign(id, tom.id)
     elms = assign(other, tom.id).body
@@ -110,7 +112,7 @@ test "the dispatcher's move keeps the tuner just if they could be assigned the n
 
 test "leave and overtime count at the new time, and a revoked token doesn't" {
   with_london_server(() => {
-    (oak, tom) = (open_hall(), add_weekday_tuner("tom").id)
+    (oak, tom) = (open_hall(), add_tuner_working("tom", weekdays_without_lunch).id)
     id = oak.visit_at("09:00")
     expect move(dispatcher(), id, march(1, "10:00")).text_at("status") == "requested"
     _ = assign(id, tom)
@@ -124,7 +126,7 @@ test "leave and overtime count at the new time, and a revoked token doesn't" {
 
 test "naming a visit's time keeps even a tuner who could no longer be assigned it" {
   with_london_server(() => {
-    (oak, tom) = (open_hall(), add_weekday_tuner("tom").id)
+    (oak, tom) = (open_hall(), add_tuner_working("tom", weekdays_without_lunch).id)
     id = oak.visit_at("09:00")
     as_assigned = assign(id, tom).body
     set_clock(march(1, "09:10"))
@@ -135,10 +137,9 @@ test "naming a visit's time keeps even a tuner who could no longer be assigned i
 
 test "a visit that its tuner is late for can be put off, and is then worked at its new time" {
   with_london_server(() => {
-    (oak, tom) = (open_hall(), add_weekday_tuner("tom"))
-    _ = add_weekday_tuner("una")
-    id = book(oak.manager, oak.upright, march(1, "09:00")).int_at("id")
-    _ = assign(id, tom.id)
+    (oak, tom) = (open_hall(), add_tuner_working("tom", weekdays_without_lunch))
+    _ = add_tuner_working("una", weekdays_without_lunch)
+    id = oak.assigned(oak.upright, march(1, "09:00"), tom.id)
     set_clock(march(1, "09:10"))
     free_times = "/pianos/{oak.upright}/free-times?from=2027-03-01&to=2027-03-01"
     expect oak.manager.get(free_times).text_at("items.0.starts_at") == "2027-03-01T10:30:00.000Z"
@@ -158,17 +159,12 @@ test "a visit that its tuner is late for can be put off, and is then worked at i
 
 test "a visit that was attended or canceled says so first, even of the time that it has" {
   with_london_server(() => {
-    (oak, tom) = (open_hall(), add_weekday_tuner("tom"))
-    [attended, completed, canceled] =
-      ["09:00", "11:00", "13:00"].map(clock => oak.visit_at(clock)) else panic("there are three")
+    (oak, tom) = (open_hall(), add_tuner_working("tom", weekdays_without_lunch))
+    attended = oak.attended(oak.upright, march(1, "09:00"), tom)
+    completed = oak.completed(oak.upright, march(1, "11:00"), tom)
+    canceled = oak.booked(oak.upright, march(1, "13:00"))
     _ = cancel(oak.manager, canceled)
     set_clock(march(2, "09:00"))
-    for id in [attended, completed] {
-      _ = assign(id, tom.id)
-      _ = check_in(tom.client, id)
-    }
-
-    _ = record(tom.client, completed)
     for (id, clock, code) in [
       (attended, "09:00", "already_attended"),
       (completed, "11:00", "already_completed"),
@@ -186,7 +182,10 @@ test "a visit that was attended or canceled says so first, even of the time that
 test "only its venue's manager or the dispatcher moves a visit, and to a real time" {
   with_london_server(() => {
     (oak, elm) = (open_hall(), open_hall("Elm"))
-    (tom, una) = (add_weekday_tuner("tom"), add_weekday_tuner("una"))
+    (tom, una) = (
+      add_tuner_working("tom", weekdays_without_lunch),
+      add_tuner_working("una", weekdays_without_lunch),
+    )
     id = oak.visit_at("09:00")
     _ = assign(id, tom.id)
     before = stored()
@@ -212,7 +211,7 @@ test "a move to another contract's year takes its tuning from that one, if it ha
     }
 
     renewal = add_contract(oak.venue, "2028-01-01", 1, 9).int_at("id")
-    rival = book(oak.manager, oak.upright, "2028-06-01T09:00:00Z").int_at("id")
+    rival = oak.booked(oak.upright, "2028-06-01T09:00:00Z")
     for client in [oak.manager, dispatcher()] {
       expect refused_move(client, id, next_year) == "allowance_spent"
     }
@@ -250,9 +249,9 @@ test "a moved visit's day is that of its new start, by the clocks and the zone a
 test "a visit's start as it's shown names the time that it has, however exactly it was booked" {
   fraction = each("5", "123", "123456", "123456789")
   with_london_server(() => {
-    (oak, tom) = (open_hall(), add_weekday_tuner("tom"))
+    (oak, tom) = (open_hall(), add_tuner_working("tom", weekdays_without_lunch))
     sent = "2027-03-01T09:00:00.{fraction}Z"
-    assigned = assign(book(oak.manager, oak.upright, sent).int_at("id"), tom.id)
+    assigned = assign(oak.booked(oak.upright, sent), tom.id)
     for same in [sent, assigned.text_at("starts_at")] {
       expect move(oak.manager, assigned.int_at("id"), same).body == assigned.body
     }

@@ -2,8 +2,9 @@
 import keys
 import server/scenarios { Reply }
 import ./helpers {
-  add_contract, add_entry, add_weekday_tuner, assign, book, cancel, check_in, dispatcher, march,
-  move, open_hall, promise, race, refusal, released, set_clock, with_london_server,
+  add_contract, add_entry, add_tuner_working, assign, book, cancel, check_in, dispatcher, march,
+  move, open_hall, promise, race, refusal, released, set_clock, weekdays_without_lunch,
+  with_london_server,
 }
 
 with scenarios
@@ -14,10 +15,8 @@ fn shown(visit: Int) -> Reply { dispatcher().get("/visits/{visit}") }
 test "of two visits that move to one time, one is refused and keeps its time and its tuner" {
   delay = each(0..=12)
   with_london_server(() => {
-    (oak, tom) = (open_hall(), add_weekday_tuner("tom").id)
-    ids = ["09:00", "11:00"].map(
-      clock => book(oak.manager, oak.upright, march(1, clock)).int_at("id")
-    )
+    (oak, tom) = (open_hall(), add_tuner_working("tom", weekdays_without_lunch).id)
+    ids = ["09:00", "11:00"].map(clock => oak.booked(oak.upright, march(1, clock)))
     before = ids.map(id => assign(id, tom).body)
     (first, second) = race(
       delay,
@@ -59,7 +58,7 @@ test "of a move and the withdrawal of the window that it needs, one is refused" 
   delay = each(-12..=12)
   with_london_server(() => {
     oak = open_hall()
-    id = book(oak.manager, oak.grand, march(2, "09:00")).int_at("id")
+    id = oak.booked(oak.grand, march(2, "09:00"))
     window = promise(oak.manager, oak.stage, march(1, "14:00"), march(1, "16:00")).int_at("id")
     (moved, withdrawn) = race(
       delay,
@@ -78,7 +77,7 @@ test "of a move and the withdrawal of the window that it needs, one is refused" 
 test "a visit is moved or checked in to, but not both" {
   delay = each(-14..=8)
   with_london_server(() => {
-    (oak, tom) = (open_hall(), add_weekday_tuner("tom"))
+    (oak, tom) = (open_hall(), add_tuner_working("tom", weekdays_without_lunch))
     id = oak.visit_at("09:00")
     _ = assign(id, tom.id)
     set_clock(march(1, "09:10"))
@@ -112,7 +111,7 @@ test "a visit stays at the time at which it was canceled" {
 test "a visit that moves into new leave loses its tuner, whichever comes first" {
   delay = each(-14..=8)
   with_london_server(() => {
-    (oak, tom) = (open_hall(), add_weekday_tuner("tom").id)
+    (oak, tom) = (open_hall(), add_tuner_working("tom", weekdays_without_lunch).id)
     id = oak.visit_at("09:00")
     _ = assign(id, tom)
     (moved, leave) = race(
@@ -130,7 +129,8 @@ test "a move and an assignment don't both take a tuner's time, or their time to 
   (clock, code) = each(("14:00", "tuner_busy"), ("12:30", "no_travel_time"))
   delay = each(-14..=12)
   with_london_server(() => {
-    (oak, elm, tom) = (open_hall(), open_hall("Elm"), add_weekday_tuner("tom").id)
+    (oak, elm, tom) =
+      (open_hall(), open_hall("Elm"), add_tuner_working("tom", weekdays_without_lunch).id)
     (id, other) = (oak.visit_at("09:00"), elm.visit_at("14:00"))
     _ = assign(id, tom)
     (moved, assigned) =
@@ -146,7 +146,7 @@ test "a move and an assignment don't both take a tuner's time, or their time to 
 test "a visit that moves out of hours isn't left with a tuner who was assigned it meanwhile" {
   delay = each(-12..=12)
   with_london_server(() => {
-    (oak, tom) = (open_hall(), add_weekday_tuner("tom").id)
+    (oak, tom) = (open_hall(), add_tuner_working("tom", weekdays_without_lunch).id)
     id = oak.visit_at("09:00")
     (moved, assigned) =
       race(delay, () => move(dispatcher(), id, march(1, "18:00")), () => assign(id, tom))
@@ -158,7 +158,7 @@ test "a visit that moves out of hours isn't left with a tuner who was assigned i
 test "whatever fails, a move to next year is made whole or not at all" {
   set_time_limit(5m)
   with_london_server(() => {
-    (oak, tom) = (open_hall(), add_weekday_tuner("tom").id)
+    (oak, tom) = (open_hall(), add_tuner_working("tom", weekdays_without_lunch).id)
     renewal = add_contract(oak.venue, "2028-01-01", 1, 0).int_at("id")
     id = oak.visit_at("09:00")
     as_assigned = assign(id, tom).body

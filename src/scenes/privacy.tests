@@ -2,24 +2,17 @@
 // every route, and have to get the same bytes in both worlds.
 import keys
 import time
-import server/scenarios { TestClient, wait }
+import server/scenarios { TestClient }
 import server/two_worlds
 import ./helpers {
-  Hall, User, add_contract, add_entry, add_piano, add_room, add_tuner, assign, book, cancel,
-  check_in, march, move, office_hours, open_hall, promise, record, refusal, set_hours, with_server,
+  Hall, add_contract, add_entry, add_piano, add_room, add_tuner, assign, book, cancel, check_in,
+  march, move, open_hall, promise, record, refusal, set_hours, weekdays_with_lunch, with_server,
 }
 
 with scenarios
 with Keys, keys.KeyChecks = helpers.fake_keys()
 
-// Books a piano for now, and has the tuner check in.
-fn start_work(hall: Hall, piano: Int, tuner: User) -> Int {
-  id = book(hall.manager, piano, time.format(Clock.now() + 1s)).int_at("id")
-  _ = assign(id, tuner.id)
-  wait(1s)
-  expect check_in(tuner.client, id).status() == 200
-  id
-}
+fn soon() -> Text { time.format(Clock.now() + 1s) }
 
 // Free times may depend on a secret visit, but only by running short of tuners. With these to spare
 // they don't, so that route has to give the same bytes too.
@@ -57,14 +50,14 @@ test "neither a manager nor a tuner can tell what another venue has or does" {
     (oak, tom) = (open_hall("Oak"), add_tuner("tom"))
     (elm, una) = (open_hall("Elm"), add_tuner("una"))
     add_spare_tuners()
-    _ = start_work(oak, oak.upright, tom)
+    _ = oak.attended(oak.upright, soon(), tom)
     outsiders = [oak.manager, tom.client]
     secret = worlds.secretly(owner: elm.manager, outsiders, () => {
       spinet = add_piano(add_room(elm.venue, "Elm attic"), "Elm spinet", :ordinary)
       _ = add_contract(elm.venue, "2028-01-01", 7, 7)
       _ = promise(elm.manager, elm.stage, march(20, "00:00"), march(21, "00:00"))
       _ = book(elm.manager.with_header("idempotency-key", "k"), elm.grand, march(20, "09:00"))
-      record(una.client, start_work(elm, spinet, una))
+      record(una.client, elm.attended(spinet, soon(), una))
     })
 
     pry(outsiders, secret.int_at("id"))
@@ -82,14 +75,14 @@ test "a tuner's visit, hours and leave are hidden from their other venues, and f
   set_time_limit(5m)
   two_worlds.run(with_server, worlds => {
     (oak, elm, tom, una) = (open_hall("Oak"), open_hall("Elm"), add_tuner("tom"), add_tuner("una"))
-    _ = assign(book(oak.manager, oak.upright, march(2, "09:00")).int_at("id"), tom.id)
+    _ = oak.assigned(oak.upright, march(2, "09:00"), tom.id)
     add_spare_tuners()
-    _ = start_work(elm, elm.upright, una)
+    _ = elm.attended(elm.upright, soon(), una)
     outsiders = [oak.manager, una.client]
     secret = worlds.secretly(owner: tom.client, outsiders, () => {
-      _ = set_hours(tom.id, office_hours())
+      _ = set_hours(tom.id, weekdays_with_lunch)
       _ = add_entry(tom.id, "leave", march(4, "00:00"), march(5, "00:00"))
-      assign(book(elm.manager, elm.grand, march(3, "09:00")).int_at("id"), tom.id)
+      assign(elm.booked(elm.grand, march(3, "09:00")), tom.id)
     })
 
     pry(outsiders, secret.int_at("id"))

@@ -1,8 +1,8 @@
 import keys
 import server/scenarios
 import ./helpers {
-  add_manager, add_room, add_tuner, add_venue, assign, book, cancel, check_in, dispatcher, march,
-  open_hall, promise, race, record, refusal, set_clock, with_server,
+  add_manager, add_room, add_tuner, add_venue, book, cancel, dispatcher, march, open_hall, promise,
+  race, record, refusal, with_server,
 }
 
 with scenarios
@@ -54,7 +54,7 @@ test "a window's times are checked, and may have any offset" {
 test "a window can't be withdrawn while a concert tuning needs it" {
   with_server(() => {
     hall = open_hall()
-    visit = book(hall.manager, hall.grand, march(2, "09:00")).int_at("id")
+    visit = hall.booked(hall.grand, march(2, "09:00"))
     refused = hall.manager.delete("/quiet-windows/{hall.window}")
     expect refusal(refused) == "window_needed" and refused.contains("A concert tuning is booked")
 
@@ -69,10 +69,7 @@ test "a window can't be withdrawn while a concert tuning needs it" {
 test "a window is kept while the tuner is at work, and not once they've finished" {
   with_server(() => {
     (hall, tom) = (open_hall(), add_tuner("tom"))
-    visit = book(hall.manager, hall.grand, march(2, "09:00")).int_at("id")
-    _ = assign(visit, tom.id)
-    set_clock(march(2, "09:00"))
-    _ = check_in(tom.client, visit)
+    visit = hall.attended(hall.grand, march(2, "09:00"), tom)
     expect refusal(hall.manager.delete("/quiet-windows/{hall.window}")) == "window_needed"
 
     _ = record(tom.client, visit)

@@ -2,8 +2,8 @@ import keys
 import tasks
 import server/scenarios { kill, start }
 import ./helpers {
-  add_tuner, assign, book, cancel, check_in, dispatcher, march, open_hall, record, refusal,
-  set_clock, with_server,
+  add_tuner, assign, cancel, check_in, dispatcher, march, open_hall, record, refusal, set_clock,
+  with_server,
 }
 
 with scenarios
@@ -12,8 +12,7 @@ with Keys, keys.KeyChecks = helpers.fake_keys()
 test "only the tuner who attended records the readings" {
   with_server(() => {
     (hall, tom, una) = (open_hall(), add_tuner("tom"), add_tuner("una"))
-    id = book(hall.manager, hall.grand, march(2, "09:00")).int_at("id")
-    _ = assign(id, tom.id)
+    id = hall.assigned(hall.grand, march(2, "09:00"), tom.id)
     expect refusal(check_in(tom.client, id)) == "not_started"
 
     set_clock(march(2, "09:00"))
@@ -39,10 +38,7 @@ test "only the tuner who attended records the readings" {
 test "readings are checked, and only their tuner can correct them" {
   with_server(() => {
     (hall, tom, una) = (open_hall(), add_tuner("tom"), add_tuner("una"))
-    id = book(hall.manager, hall.upright, march(2, "09:00")).int_at("id")
-    _ = assign(id, tom.id)
-    set_clock(march(2, "09:00"))
-    _ = check_in(tom.client, id)
+    id = hall.attended(hall.upright, march(2, "09:00"), tom)
     for bad in ["-440", "19.99", "20000.01", "440.001", "null"] {
       expect record(tom.client, id, bad, "440").status() == 400
       expect record(tom.client, id, "440", bad).status() == 400
@@ -60,10 +56,7 @@ test "readings are checked, and only their tuner can correct them" {
 test "once the tuner is there, only the dispatcher can cancel" {
   with_server(() => {
     (hall, tom) = (open_hall(), add_tuner("tom"))
-    id = book(hall.manager, hall.upright, march(2, "09:00")).int_at("id")
-    _ = assign(id, tom.id)
-    set_clock(march(2, "09:00"))
-    _ = check_in(tom.client, id)
+    id = hall.attended(hall.upright, march(2, "09:00"), tom)
     expect refusal(cancel(hall.manager, id)) == "already_attended"
     expect cancel(dispatcher(), id).status() == 200 and hall.used() == (0, 0)
     expect refusal(record(tom.client, id)) == "already_canceled"
@@ -73,10 +66,7 @@ test "once the tuner is there, only the dispatcher can cancel" {
 test "when a cancellation races the readings, the tuning is either paid for or not recorded" {
   with_server(() => {
     (hall, tom) = (open_hall(), add_tuner("tom"))
-    id = book(hall.manager, hall.upright, march(2, "09:00")).int_at("id")
-    _ = assign(id, tom.id)
-    set_clock(march(2, "09:00"))
-    _ = check_in(tom.client, id)
+    id = hall.attended(hall.upright, march(2, "09:00"), tom)
     statuses = tasks.map_index(2, i => {
       (if i == 0 { record(tom.client, id) } else { cancel(dispatcher(), id) }).status()
     })

@@ -1,8 +1,8 @@
 import keys
 import server/scenarios { kill, start }
 import ./helpers {
-  add_office_tuner, add_tuner, assign, cancel, check_in, dispatcher, march, office_hours, open_hall,
-  race, record, refusal, released, set_clock, set_hours, with_london_server,
+  add_tuner, add_tuner_working, assign, cancel, check_in, dispatcher, march, open_hall, race,
+  record, refusal, released, set_clock, set_hours, weekdays_with_lunch, with_london_server,
 }
 
 with scenarios
@@ -10,7 +10,11 @@ with Keys, keys.KeyChecks = helpers.fake_keys()
 
 test "new hours release the visits that no longer fit, which keep their times and tunings" {
   with_london_server(() => {
-    (oak, tom, una) = (open_hall(ordinary: 9), add_office_tuner("tom"), add_office_tuner("una"))
+    (oak, tom, una) = (
+      open_hall(ordinary: 9),
+      add_tuner_working("tom", weekdays_with_lunch),
+      add_tuner_working("una", weekdays_with_lunch),
+    )
     (late, early, kept) = (oak.visit_at("15:00"), oak.visit_at("09:00"), oak.visit_at("13:00"))
     as_booked = oak.manager.get("/visits/{early}").body
     for id in [late, early, kept] { _ = assign(id, tom.id) }
@@ -18,7 +22,7 @@ test "new hours release the visits that no longer fit, which keep their times an
 
     expect released(set_hours(tom.id, ["mon 09:01 16:29"])) == [early, late]
     expect oak.manager.get("/visits/{early}").body == as_booked and oak.used() == (4, 0)
-    expect released(set_hours(tom.id, office_hours())).is_empty()
+    expect released(set_hours(tom.id, weekdays_with_lunch)).is_empty()
     for tuner in [tom, una] { expect tuner.client.get("/visits").int_at("items.size") == 1 }
     expect assign(early, tom.id).status() == 200
   })
@@ -42,13 +46,13 @@ test "a visit that has started or was canceled isn't released" {
 
 test "a change of zone releases nothing until the tuner's hours next change" {
   with_london_server(() => {
-    (oak, tom) = (open_hall(), add_office_tuner("tom"))
+    (oak, tom) = (open_hall(), add_tuner_working("tom", weekdays_with_lunch))
     id = oak.visit_at("09:00")
     _ = assign(id, tom.id)
     kill()
     start(["TIME_ZONE=America/New_York"])
     expect tom.client.get("/visits/{id}").status() == 200
-    expect released(set_hours(tom.id, office_hours())) == [id]
+    expect released(set_hours(tom.id, weekdays_with_lunch)) == [id]
   })
 }
 
@@ -59,7 +63,7 @@ test "a change that's sent again under its key says what it released, and does n
     _ = assign(id, tom)
     client = dispatcher().with_header("idempotency-key", "k")
     expect released(client.put("/tuners/{tom}/hours", `{"hours":[]}`)) == [id]
-    _ = set_hours(tom, office_hours())
+    _ = set_hours(tom, weekdays_with_lunch)
     _ = assign(id, tom)
     expect released(client.put("/tuners/{tom}/hours", `{"hours":[]}`)) == [id]
     expect oak.manager.get("/visits/{id}").text_at("status") == "assigned"

@@ -43,7 +43,7 @@ test "the report says whether what's left covers every piano that isn't booked" 
     expect report().json_at("items.0.pianos.0.is_booked") == "true"
     expect report().json_at("items.0.pianos.1.is_booked") == "false"
 
-    again = book(hall.manager, hall.upright, march(3, "09:00")).int_at("id")
+    again = hall.booked(hall.upright, march(3, "09:00"))
     expect report().json_at("items.0.covers_all") == "false"
     expect report().int_at("items.0.ordinary_left") == 0
     expect report().int_at("items.0.concert_left") == 1
@@ -59,10 +59,7 @@ test "a piano counts as tuned from its readings until the next contract year" {
   with_server(() => {
     (hall, tom) = (open_hall(concert: 0), add_tuner("tom"))
     _ = add_contract(hall.venue, "2028-01-01", 1, 1)
-    id = book(hall.manager, hall.upright, march(2, "09:00")).int_at("id")
-    _ = assign(id, tom.id)
-    set_clock(march(2, "09:00"))
-    _ = check_in(tom.client, id)
+    id = hall.attended(hall.upright, march(2, "09:00"), tom)
     expect report().int_at("items.0.pianos.size") == 2
 
     _ = record(tom.client, id)
@@ -106,7 +103,7 @@ test "a piano whose only visit was canceled isn't booked" {
   with_server(() => {
     hall = open_hall(ordinary: 1)
     _ = add_piano(hall.foyer, "Spare", :ordinary)
-    id = book(hall.manager, hall.upright, march(2, "09:00")).int_at("id")
+    id = hall.booked(hall.upright, march(2, "09:00"))
     expect report().json_at("items.0.pianos.0.is_booked") == "true"
 
     _ = cancel(hall.manager, id)
@@ -130,7 +127,7 @@ test "a venue whose last tuning was missed is listed until that's done, moved or
   remedy = each("readings", "move", "cancel")
   with_london_server(() => {
     (oak, tom) = (open_small_hall(), add_tuner("tom"))
-    id = book(oak.manager, oak.upright, march(1, "09:00")).int_at("id")
+    id = oak.booked(oak.upright, march(1, "09:00"))
     set_clock(march(1, "10:29"))
     if status != "requested" { _ = assign(id, tom.id) }
     if status == "attended" { _ = check_in(tom.client, id) }
@@ -173,10 +170,7 @@ test "a missed visit doesn't list a venue whose piano was tuned by another" {
   with_london_server(() => {
     (oak, tom) = (open_small_hall(2), add_tuner("tom"))
     _ = book(oak.manager, oak.upright, march(1, "09:00"))
-    id = book(oak.manager, oak.upright, march(1, "11:00")).int_at("id")
-    set_clock(march(1, "11:00"))
-    _ = assign(id, tom.id)
-    _ = check_in(tom.client, id)
+    id = oak.attended(oak.upright, march(1, "11:00"), tom)
     expect report().int_at("items.size") == 1
 
     _ = record(tom.client, id)

@@ -18,7 +18,7 @@ test "a retired piano leaves the report and can't be booked, until it's brought 
   with_london_server(() => {
     (oak, tom) = (open_small_hall(2), add_tuner("tom"))
     second = add_piano(oak.foyer, "Second", :ordinary)
-    id = book(oak.manager, oak.upright, march(1, "09:00")).int_at("id")
+    id = oak.booked(oak.upright, march(1, "09:00"))
     expect refusal(set_retired(oak.upright, true)) == "has_visits"
     expect set_retired(oak.upright, false).json_at("is_retired") == "false"
     _ = assign(id, tom.id)
@@ -68,7 +68,7 @@ test "a retired piano needs no tuning to cover it" {
 test "a retired piano's readings can still be corrected or voided" {
   with_london_server(() => {
     (oak, tom) = (open_small_hall(), add_tuner("tom"))
-    id = oak.tune_at("09:00", tom)
+    id = oak.completed(oak.upright, march(1, "09:00"), tom)
     expect set_retired(oak.upright, true).status() == 200
     expect record(tom.client, id).status() == 200 and void(dispatcher(), id).status() == 200
     expect oak.used() == (0, 0) and report().int_at("items.size") == 0

@@ -4,10 +4,10 @@ import keys
 import tasks
 import server/scenarios { Reply, TestClient, wait }
 import ./helpers {
-  add_contract, add_deputy, add_entry, add_manager, add_piano, add_tuner, assign, book, check_in,
-  contract_terms, dispatcher, entry_terms, hours_terms, march, move_terms, named, office_hours,
-  open_hall, promise, set_clock, stored, tunings_terms, visit_terms, window_terms, with_new_token,
-  with_server,
+  add_contract, add_deputy, add_entry, add_manager, add_piano, add_tuner, book, check_in,
+  contract_terms, dispatcher, entry_terms, hours_terms, march, move_terms, named, open_hall,
+  promise, set_clock, stored, tunings_terms, visit_terms, weekdays_with_lunch, window_terms,
+  with_new_token, with_server,
 }
 
 with scenarios
@@ -42,13 +42,9 @@ test "a dismissed dispatcher can't issue themselves a new token by a request tha
 fn set_up_requests() -> List<(Int, Text, Text)> {
   hall = open_hall()
   (ann, tom, dee) = (add_manager("ann", hall.venue).id, add_tuner("tom").id, add_deputy("dee").id)
-  [begun, due, later] = [(hall.upright, 2), (hall.grand, 3), (hall.upright, 9)].map(
-    ((piano, day)) => {
-      id = book(hall.manager, piano, march(day, "09:00")).int_at("id")
-      _ = assign(id, tom)
-      id
-    }
-  ) else panic("there are three")
+  begun = hall.assigned(hall.upright, march(2, "09:00"), tom)
+  due = hall.assigned(hall.grand, march(3, "09:00"), tom)
+  later = hall.assigned(hall.upright, march(9, "09:00"), tom)
   set_clock(march(3, "09:00"))
   _ = check_in(with_new_token("tom", tom), begun)
   spare = add_piano(hall.foyer, "Spare", :ordinary)
@@ -72,7 +68,7 @@ fn set_up_requests() -> List<(Int, Text, Text)> {
     (dee, "PUT /contracts/{renewal}/tunings", tunings_terms(2, 2)),
     (dee, "DELETE /contracts/{renewal}", empty),
     (dee, "PUT /visits/{later}/tuner", "\{\"tuner_id\":{una.id}}"),
-    (dee, "PUT /tuners/{una.id}/hours", hours_terms(office_hours())),
+    (dee, "PUT /tuners/{una.id}/hours", hours_terms(weekdays_with_lunch)),
     (tom, "GET /tuners/{tom}/hours", empty),
     (dee, "POST /rota-entries", entry_terms(tom, "overtime", from, until)),
     (dee, "DELETE /rota-entries/{leave}", empty),

@@ -2,8 +2,8 @@ import keys
 import tasks
 import server/scenarios { kill, start }
 import ./helpers {
-  add_tuner, assign, cancel, check_in, dispatcher, expect_no_start, march, open_hall, record,
-  refusal, set_clock, with_london_server, with_server,
+  add_tuner, assign, cancel, dispatcher, expect_no_start, march, open_hall, refusal, set_clock,
+  with_london_server, with_server,
 }
 
 with scenarios
@@ -44,11 +44,9 @@ test "a visit's own state is the first reason, and an overlap comes before trave
 test "a visit that's over still has to be traveled from" {
   with_london_server(() => {
     (oak, elm, tom) = (open_hall(), open_hall("Elm"), add_tuner("tom"))
-    (done, next) = (oak.visit_at("09:00"), elm.visit_at("10:30"))
-    _ = assign(done, tom.id)
+    next = elm.visit_at("10:30")
+    _ = oak.completed(oak.upright, march(1, "09:00"), tom)
     set_clock(march(1, "10:00"))
-    _ = check_in(tom.client, done)
-    expect record(tom.client, done).status() == 200
     expect refusal(assign(next, tom.id)) == "no_travel_time"
   })
 }

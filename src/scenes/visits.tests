@@ -12,7 +12,7 @@ with Keys, keys.KeyChecks = helpers.fake_keys()
 test "canceling gives back one tuning and the room, however often it's asked" {
   with_server(() => {
     hall = open_hall(concert: 2)
-    id = book(hall.manager, hall.grand, march(2, "09:00")).int_at("id")
+    id = hall.booked(hall.grand, march(2, "09:00"))
     _ = book(hall.manager, hall.grand, march(3, "09:00"))
     expect cancel(add_manager("bo", add_venue("Elm School")).client, id).status() == 404
 
@@ -30,7 +30,7 @@ test "the dispatcher assigns a tuner, who sees just that visit and where it is" 
     (hall, tom, una) = (open_hall(), add_tuner("tom"), add_tuner("una"))
     _ = open_hall("Elm")
     _ = book(hall.manager, hall.upright, march(2, "09:00"))
-    id = book(hall.manager, hall.grand, march(2, "09:00")).int_at("id")
+    id = hall.booked(hall.grand, march(2, "09:00"))
     for client in [hall.manager, tom.client] {
       expect client.put("/visits/{id}/tuner", `{"tuner_id":4}`).status() == 403
     }
@@ -57,9 +57,9 @@ test "the dispatcher assigns a tuner, who sees just that visit and where it is" 
 test "a tuner isn't sent to two visits at once" {
   with_server(() => {
     (oak, elm, tom) = (open_hall(), open_hall("Elm"), add_tuner("tom").id)
-    first = book(oak.manager, oak.upright, march(2, "09:00")).int_at("id")
-    during = book(elm.manager, elm.upright, march(2, "10:29")).int_at("id")
-    after = book(oak.manager, oak.grand, march(2, "10:30")).int_at("id")
+    first = oak.booked(oak.upright, march(2, "09:00"))
+    during = elm.booked(elm.upright, march(2, "10:29"))
+    after = oak.booked(oak.grand, march(2, "10:30"))
     expect assign(first, tom).status() == 200 and assign(first, tom).status() == 200
     expect refusal(assign(during, tom)) == "tuner_busy"
 
@@ -71,9 +71,9 @@ test "a tuner isn't sent to two visits at once" {
 test "visits are listed by time, and can be filtered" {
   with_server(() => {
     (oak, elm, tom) = (open_hall(), open_hall("Elm"), add_tuner("tom").id)
-    last = book(oak.manager, oak.upright, march(4, "09:00")).int_at("id")
-    middle = book(oak.manager, oak.grand, march(3, "09:00")).int_at("id")
-    first = book(elm.manager, elm.upright, march(2, "09:00")).int_at("id")
+    last = oak.booked(oak.upright, march(4, "09:00"))
+    middle = oak.booked(oak.grand, march(3, "09:00"))
+    first = elm.booked(elm.upright, march(2, "09:00"))
     _ = assign(middle, tom)
     for (query, size, top) in [
       ("limit=2", 2, first),

@@ -12,7 +12,7 @@ with Keys, keys.KeyChecks = helpers.fake_keys()
 test "a void gives a completed visit's tuning back once, and keeps its tuner and readings" {
   with_london_server(() => {
     (oak, tom) = (open_small_hall(), add_tuner("tom"))
-    id = book(oak.manager, oak.upright, march(1, "09:00")).int_at("id")
+    id = oak.booked(oak.upright, march(1, "09:00"))
     expect refusal(void(dispatcher(), id)) == "not_completed"
     _ = assign(id, tom.id)
     expect refusal(void(dispatcher(), id)) == "not_completed"
@@ -49,7 +49,7 @@ test "a void gives a completed visit's tuning back once, and keeps its tuner and
 test "only the dispatcher voids a visit" {
   with_london_server(() => {
     (oak, elm, tom, una) = (open_hall(), open_hall("Elm"), add_tuner("tom"), add_tuner("una"))
-    id = oak.tune_at("09:00", tom)
+    id = oak.completed(oak.upright, march(1, "09:00"), tom)
     before = stored()
     for client in [oak.manager, elm.manager, tom.client, una.client] {
       expect void(client, id).status() == 403 and void(client, id + 1).status() == 403
@@ -65,7 +65,7 @@ test "only the dispatcher voids a visit" {
 test "a piano that was tuned twice is still tuned after one void" {
   with_london_server(() => {
     (oak, tom) = (open_small_hall(2), add_tuner("tom"))
-    ids = ["09:00", "11:00"].map(clock => oak.tune_at(clock, tom))
+    ids = ["09:00", "11:00"].map(clock => oak.completed(oak.upright, march(1, clock), tom))
     expect void(dispatcher(), ids[0]).status() == 200
     expect oak.used() == (1, 0) and report().int_at("items.size") == 0
   })
@@ -74,10 +74,10 @@ test "a piano that was tuned twice is still tuned after one void" {
 test "a void frees the visit's room and tuner" {
   with_london_server(() => {
     (oak, tom) = (open_small_hall(2), add_tuner("tom"))
-    id = oak.tune_at("09:00", tom)
+    id = oak.completed(oak.upright, march(1, "09:00"), tom)
     expect refusal(book(oak.manager, oak.upright, march(1, "09:30"))) == "room_taken"
     expect void(dispatcher(), id).status() == 200
-    again = book(oak.manager, oak.upright, march(1, "09:30")).int_at("id")
+    again = oak.booked(oak.upright, march(1, "09:30"))
     expect assign(again, tom.id).status() == 200
   })
 }
@@ -86,7 +86,7 @@ test "of two voids at once, one is refused" {
   delay = each(0..=10)
   with_london_server(() => {
     oak = open_small_hall()
-    id = oak.tune_at("09:00", add_tuner("tom"))
+    id = oak.completed(oak.upright, march(1, "09:00"), add_tuner("tom"))
     (first, second) = race(delay, () => void(dispatcher(), id), () => void(dispatcher(), id))
     (won, lost) = if first.status() == 200 { (first, second) } else { (second, first) }
     expect won.status() == 200 and refusal(lost) == "already_canceled" and oak.used() == (0, 0)
@@ -97,7 +97,7 @@ test "a correction of the readings can't undo a void that it races" {
   delay = each(-10..=10)
   with_london_server(() => {
     (oak, tom) = (open_small_hall(), add_tuner("tom"))
-    id = oak.tune_at("09:00", tom)
+    id = oak.completed(oak.upright, march(1, "09:00"), tom)
     (voided, corrected) =
       race(delay, () => void(dispatcher(), id), () => record(tom.client, id, "430"))
     expect oak.manager.get("/visits/{id}").body == voided.body and oak.used() == (0, 0)
