@@ -64,6 +64,31 @@ def book(manager, piano, start, copy=0):
     return call(manager, "POST", "/visits", {"piano_id": piano, "starts_at": start.isoformat()}, copy)
 
 
+def assign(visit, tuner_id, copy=0):
+    return call(DISPATCHER, "PUT", f"/visits/{visit}/tuner", {"tuner_id": tuner_id}, copy)
+
+
+def move(token, visit, start, copy=0):
+    return call(token, "PUT", f"/visits/{visit}/time", {"starts_at": start.isoformat()}, copy)
+
+
+def contract_of(venue):
+    return every_page(f"/contracts?venue_id={venue}&")[0]["id"]
+
+
+def set_tunings(contract, count):
+    tunings = {"ordinary_tunings": count, "concert_tunings": count}
+    return call(DISPATCHER, "PUT", f"/contracts/{contract}/tunings", tunings)
+
+
+def retire(piano):
+    return call(DISPATCHER, "PUT", f"/pianos/{piano}/retired", {"is_retired": True})
+
+
+def set_hours(tuner_id, hours):
+    return call(DISPATCHER, "PUT", f"/tuners/{tuner_id}/hours", {"hours": hours})
+
+
 def wait_until_serving(copy):
     for _ in range(600):
         try:

@@ -8,7 +8,8 @@ from concurrent.futures import ThreadPoolExecutor
 from datetime import datetime, timedelta, timezone
 
 from client import DISPATCHER, PORTS, TOMORROW
-from client import add, add_piano, add_user, book, call, every_page, open_venue, wait_until_serving
+from client import add, add_piano, add_user, assign, book, call, contract_of, every_page, move, open_venue
+from client import retire, set_hours, set_tunings, wait_until_serving
 
 
 def race(count, send):
@@ -30,14 +31,10 @@ def race_for_a_room_and_a_tuner():
     outcomes = race(16, lambda i: book(manager, piano, TOMORROW + timedelta(minutes=i), i))
     assert outcomes == {(201, None): 1, (409, "room_taken"): 15}, outcomes
 
-    tuner = {"tuner_id": add_user(name="Tom", role="tuner")[0]}
+    tuner_id = add_user(name="Tom", role="tuner")[0]
     visits = [book(manager, add_piano(venue), TOMORROW)[1]["id"] for _ in range(16)]
-    outcomes = race(16, lambda i: call(DISPATCHER, "PUT", f"/visits/{visits[i]}/tuner", tuner, i))
+    outcomes = race(16, lambda i: assign(visits[i], tuner_id, i))
     assert outcomes == {(200, None): 1, (409, "tuner_busy"): 15}, outcomes
-
-
-def assign(visit, tuner_id, copy=0):
-    return call(DISPATCHER, "PUT", f"/visits/{visit}/tuner", {"tuner_id": tuner_id}, copy)
 
 
 def race_for_travel_time():
@@ -67,10 +64,6 @@ def race_assignments_against_leave():
         assert call(DISPATCHER, "GET", f"/visits?tuner_id={tuner_id}")[1]["items"] == []
 
 
-def move(token, visit, start, copy=0):
-    return call(token, "PUT", f"/visits/{visit}/time", {"starts_at": start.isoformat()}, copy)
-
-
 def race_moves_and_bookings_for_a_room():
     venue, manager = open_venue(tunings=1000)
     piano = add_piano(venue)
@@ -89,19 +82,6 @@ def race_moves_and_bookings_for_a_room():
         assert outcomes[200, None] + outcomes[201, None] == 1, outcomes
         assert outcomes[409, "room_taken"] == count - 1, outcomes
         assert len([visit for visit in every_page(f"/visits?piano_id={piano}&") if visit not in before]) == 1
-
-
-def contract_of(venue):
-    return every_page(f"/contracts?venue_id={venue}&")[0]["id"]
-
-
-def set_tunings(contract, count):
-    tunings = {"ordinary_tunings": count, "concert_tunings": count}
-    return call(DISPATCHER, "PUT", f"/contracts/{contract}/tunings", tunings)
-
-
-def retire(piano):
-    return call(DISPATCHER, "PUT", f"/pianos/{piano}/retired", {"is_retired": True})
 
 
 def race_bookings_against_a_correction():
@@ -139,7 +119,7 @@ def plan_a_month_with_the_most_shifts():
         add("/accounts", name="Vic", role="tuner")
     tuners = [account["id"] for account in every_page("/accounts?") if account["role"] == "tuner"]
     for tuner_id in tuners:
-        assert call(DISPATCHER, "PUT", f"/tuners/{tuner_id}/hours", {"hours": hours})[0] == 200
+        assert set_hours(tuner_id, hours)[0] == 200
     assert call(DISPATCHER, "GET", f"/tuners/{tuners[-1]}/hours")[1] == {"hours": hours}
 
     venue, manager = open_venue(tunings=1000)
@@ -155,7 +135,7 @@ def plan_a_month_with_the_most_shifts():
     assert [tuner["id"] for tuner in free] == tuners
     later = datetime.fromisoformat(offers[1]["starts_at"].replace("Z", "+00:00"))
     assert move(DISPATCHER, visits[0], later)[1]["tuner_id"] == tuners[-1]
-    assert call(DISPATCHER, "PUT", f"/tuners/{tuners[-1]}/hours", {"hours": []})[1]["released"] == visits
+    assert set_hours(tuners[-1], [])[1]["released"] == visits
 
 
 def tune_a_piano_with_the_largest_inputs():
@@ -168,7 +148,7 @@ def tune_a_piano_with_the_largest_inputs():
     tuner_id, tuner = add_user(name="Una", role="tuner")
     start = datetime.now(timezone.utc) + timedelta(seconds=5)
     visit = book(manager, pianos[0], start)[1]["id"]
-    assert call(DISPATCHER, "PUT", f"/visits/{visit}/tuner", {"tuner_id": tuner_id})[0] == 200
+    assert assign(visit, tuner_id)[0] == 200
     time.sleep(5)
     assert call(tuner, "POST", f"/visits/{visit}/check-in", copy=1)[0] == 200
     readings = {"pitch_before": 436.25, "pitch_after": 440}
