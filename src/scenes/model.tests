@@ -10,7 +10,7 @@ import ./helpers {
   User, add_contract, add_manager, add_piano, add_room, add_tuner, add_venue, assign, book, cancel,
   check_in, dispatcher, promise, record, set_clock, with_settings,
 }
-import ./rota { Contract, Entry, Person, Piano, Room, Rota, Spell, Venue, Window }
+import ./rota { Contract, Entry, Person, Piano, Room, Rota, Venue, Visit, Window }
 
 with scenarios
 with Keys, keys.KeyChecks = helpers.fake_keys()
@@ -19,7 +19,7 @@ type Hour = Int where 20 <= it <= 27
 type Hours = Int where 1 <= it <= 4
 type Length = Int where 0 <= it <= 8
 type Tunings = Int where 0 <= it <= 4
-type Pick = Int where 0 <= it <= 5  // counts back from the newest visit, window or spell
+type Pick = Int where 0 <= it <= 5  // counts back from the newest visit, window or entry
 type Tuner = Person where it.is_tuner
 
 // If a step names nobody, it's taken by the visit's own tuner or manager.
@@ -34,8 +34,8 @@ type Step =
   | withdraw(Pick, Person?)
   | wait(Hours)
   | set_hours(Tuner, Hour, Length)
-  | add_spell(Tuner, Bool, Hour, Hours)
-  | remove_spell(Pick)
+  | add_entry(Tuner, Bool, Hour, Hours)
+  | remove_entry(Pick)
   | ask_free_tuners(Pick)
   | ask_free_times(Piano)
   | correct(Contract, Tunings, Tunings)
@@ -112,58 +112,58 @@ fn index_of(pick: Pick, size: Int) -> Int? {
 fn World.take_step(edit self, step: Step) {
   match step {
     :book(piano, hour) => {
-      new = Entry { id: 0, piano, hour }
+      new = Visit { id: 0, piano, hour }
       reply = book(@client(manager_of(new.venue())), @pianos[Int(piano)], at(hour))
       if @agrees(reply, 201, @rota.why_not_book(new)) {
-        @rota.entries.push(Entry { ..new, id: reply.int_at("id") })
+        @rota.visits.push(Visit { ..new, id: reply.int_at("id") })
       }
     }
     :assign(pick, tuner) => {
-      i = index_of(pick, @rota.entries.size) else return
-      entry = @rota.entries[i]
+      i = index_of(pick, @rota.visits.size) else return
+      visit = @rota.visits[i]
       if @agrees(
-        assign(entry.id, @people[Int(tuner)].id),
+        assign(visit.id, @people[Int(tuner)].id),
         200,
-        @rota.why_not_assign(entry, tuner),
+        @rota.why_not_assign(visit, tuner),
       ) {
-        @rota.entries[i] = Entry { ..entry, stage: :assigned, tuner }
+        @rota.visits[i] = Visit { ..visit, stage: :assigned, tuner }
       }
     }
     :check_in(pick, who) => {
-      i = index_of(pick, @rota.entries.size) else return
-      entry = @rota.entries[i]
-      by = who else entry.tuner else :tom
-      if @agrees(check_in(@client(by), entry.id), 200, @rota.why_not_check_in(entry, by)) {
-        @rota.entries[i].stage = :attended
+      i = index_of(pick, @rota.visits.size) else return
+      visit = @rota.visits[i]
+      by = who else visit.tuner else :tom
+      if @agrees(check_in(@client(by), visit.id), 200, @rota.why_not_check_in(visit, by)) {
+        @rota.visits[i].stage = :attended
       }
     }
     :record(pick, who) => {
-      i = index_of(pick, @rota.entries.size) else return
-      entry = @rota.entries[i]
-      (by, pitch) = (who else entry.tuner else :tom, (entry.pitch else 430) + 1)
-      reply = record(@client(by), entry.id, "{pitch}", "{pitch + 5}")
-      if @agrees(reply, 200, rota.why_not_record(entry, by)) {
-        @rota.entries[i] = Entry { ..entry, stage: :completed, pitch }
+      i = index_of(pick, @rota.visits.size) else return
+      visit = @rota.visits[i]
+      (by, pitch) = (who else visit.tuner else :tom, (visit.pitch else 430) + 1)
+      reply = record(@client(by), visit.id, "{pitch}", "{pitch + 5}")
+      if @agrees(reply, 200, rota.why_not_record(visit, by)) {
+        @rota.visits[i] = Visit { ..visit, stage: :completed, pitch }
       }
     }
     :cancel(pick, who) => {
-      i = index_of(pick, @rota.entries.size) else return
-      entry = @rota.entries[i]
-      by = who else manager_of(entry.venue())
-      if @agrees(cancel(@client(by), entry.id), 200, rota.why_not_cancel(entry, by)) {
-        @rota.entries[i].stage = :canceled
+      i = index_of(pick, @rota.visits.size) else return
+      visit = @rota.visits[i]
+      by = who else manager_of(visit.venue())
+      if @agrees(cancel(@client(by), visit.id), 200, rota.why_not_cancel(visit, by)) {
+        @rota.visits[i].stage = :canceled
       }
     }
     :move(pick, who, hour) => {
-      i = index_of(pick, @rota.entries.size) else return
-      entry = @rota.entries[i]
-      by = who else manager_of(entry.venue())
-      reply = helpers.move(@client(by), entry.id, at(hour))
-      if @agrees(reply, 200, @rota.why_not_move(entry, by, hour)) {
-        moved = @rota.moved(entry, by, hour)
-        @rota.entries[i] = moved
-        if moved.contract() != entry.contract() { @outcomes.add("moved to another contract") }
-        if hour != entry.hour and by == :dispatcher and entry.tuner is not none {
+      i = index_of(pick, @rota.visits.size) else return
+      visit = @rota.visits[i]
+      by = who else manager_of(visit.venue())
+      reply = helpers.move(@client(by), visit.id, at(hour))
+      if @agrees(reply, 200, @rota.why_not_move(visit, by, hour)) {
+        moved = @rota.moved(visit, by, hour)
+        @rota.visits[i] = moved
+        if moved.contract() != visit.contract() { @outcomes.add("moved to another contract") }
+        if hour != visit.hour and by == :dispatcher and visit.tuner is not none {
           @outcomes.add(if moved.tuner is none { "tuner lost" } else { "tuner kept" })
         }
       } else {
@@ -192,20 +192,20 @@ fn World.take_step(edit self, step: Step) {
       @rota.hours[tuner] = (from, from + length)
       @check_released(helpers.set_hours(@people[Int(tuner)].id, shifts(from, from + length)), tuner)
     }
-    :add_spell(tuner, is_leave, from, hours) => {
+    :add_entry(tuner, is_leave, from, hours) => {
       (kind, until) = (if is_leave { "leave" } else { "overtime" }, from + hours)
       reply = helpers.add_entry(@people[Int(tuner)].id, kind, at(from), at(until))
-      @rota.spells.push(Spell { id: reply.int_at("id"), tuner, is_leave, from, until })
+      @rota.entries.push(Entry { id: reply.int_at("id"), tuner, is_leave, from, until })
       @check_released(reply, tuner)
     }
-    :remove_spell(pick) => {
-      spell = @rota.spells.remove(index_of(pick, @rota.spells.size) else return)
-      @check_released(helpers.remove_entry(spell.id), spell.tuner)
+    :remove_entry(pick) => {
+      entry = @rota.entries.remove(index_of(pick, @rota.entries.size) else return)
+      @check_released(helpers.remove_entry(entry.id), entry.tuner)
     }
     :ask_free_tuners(pick) => {
-      entry = @rota.entries[index_of(pick, @rota.entries.size) else return]
-      expect listed<ShownTuner>(dispatcher(), "/visits/{entry.id}/free-tuners")
-        == @rota.free_tuners(entry).map(tuner => ShownTuner { name: tuner.name })
+      visit = @rota.visits[index_of(pick, @rota.visits.size) else return]
+      expect listed<ShownTuner>(dispatcher(), "/visits/{visit.id}/free-tuners")
+        == @rota.free_tuners(visit).map(tuner => ShownTuner { name: tuner.name })
     }
     :ask_free_times(piano) => {
       path = "/pianos/{@pianos[Int(piano)]}/free-times?from=2027-03-02&to=2027-03-03"
@@ -222,10 +222,10 @@ fn World.take_step(edit self, step: Step) {
       }
     }
     :void(pick, by) => {
-      i = index_of(pick, @rota.entries.size) else return
-      entry = @rota.entries[i]
-      if @agrees(helpers.void(@client(by), entry.id), 200, rota.why_not_void(entry, by)) {
-        @rota.entries[i].stage = :canceled
+      i = index_of(pick, @rota.visits.size) else return
+      visit = @rota.visits[i]
+      if @agrees(helpers.void(@client(by), visit.id), 200, rota.why_not_void(visit, by)) {
+        @rota.visits[i].stage = :canceled
         @outcomes.add("voided")
       }
     }
@@ -294,17 +294,17 @@ fn listed<T: Json + Owned>(client: TestClient, path: Str) -> List<T> {
   json.decode<List<T>>(client.get(path).json_at("items"))
 }
 
-fn World.shown_visit(self, entry: Entry) -> ShownVisit {
+fn World.shown_visit(self, visit: Visit) -> ShownVisit {
   ShownVisit {
-    id: entry.id,
-    contract_id: @contracts[Int(entry.contract() else panic("it was booked under one"))],
-    day: if entry.hour < 24 { "2027-03-02" } else { "2027-03-03" },
-    starts_at: moment_at(entry.hour),
-    ends_at: moment_at(entry.hour) + 1m * entry.piano.minutes,
-    status: entry.stage.name,
-    tuner_id: entry.tuner.map(tuner => @people[Int(tuner)].id),
-    pitch_before: entry.pitch.map(pitch => F64(pitch)),
-    pitch_after: entry.pitch.map(pitch => F64(pitch + 5)),
+    id: visit.id,
+    contract_id: @contracts[Int(visit.contract() else panic("it was booked under one"))],
+    day: if visit.hour < 24 { "2027-03-02" } else { "2027-03-03" },
+    starts_at: moment_at(visit.hour),
+    ends_at: moment_at(visit.hour) + 1m * visit.piano.minutes,
+    status: visit.stage.name,
+    tuner_id: visit.tuner.map(tuner => @people[Int(tuner)].id),
+    pitch_before: visit.pitch.map(pitch => F64(pitch)),
+    pitch_after: visit.pitch.map(pitch => F64(pitch + 5)),
   }
 }
 
@@ -340,8 +340,8 @@ fn World.compare(self) {
 
   for person in Person.all {
     seen =
-      @rota.entries.filter(entry => person.sees(entry)).sorted_by(entry => (entry.hour, entry.id))
-    expect listed<ShownVisit>(@client(person), "/visits") == seen.map(entry => @shown_visit(entry))
+      @rota.visits.filter(visit => person.sees(visit)).sorted_by(visit => (visit.hour, visit.id))
+    expect listed<ShownVisit>(@client(person), "/visits") == seen.map(visit => @shown_visit(visit))
   }
 }
 
@@ -417,8 +417,8 @@ fn random_rota_step(edit rng: Rng, now: Hour) -> Step {
     0..=2 => :book(one_of(edit rng, Piano.all), max(hour, now))
     3..=8 => :assign(pick, tuner)
     9 => :set_hours(tuner, 20 + rng.below(3), rng.below(9))
-    10 | 11 => :add_spell(tuner, rng.below(3) == 0, hour, 1 + rng.below(4))
-    12 | 13 => :remove_spell(pick)
+    10 | 11 => :add_entry(tuner, rng.below(3) == 0, hour, 1 + rng.below(4))
+    12 | 13 => :remove_entry(pick)
     14 | 15 => :ask_free_tuners(pick)
     16..=18 => :ask_free_times(one_of(edit rng, Piano.all))
     else => random_step(edit rng, now)

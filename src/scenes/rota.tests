@@ -36,7 +36,7 @@ pub const travel_minutes = 60
 
 pub type Stage = requested | assigned | attended | completed | canceled
 
-pub data Entry {
+pub data Visit {
   id: Int,
   piano: Piano,
   hour: Int,
@@ -48,16 +48,16 @@ pub data Entry {
 
 pub data Window { id: Int, room: Room, from: Int, until: Int }
 
-// Leave or overtime.
-pub data Spell { id: Int, tuner: Person, is_leave: Bool, from: Int, until: Int }
+// A rota entry, which is leave or overtime.
+pub data Entry { id: Int, tuner: Person, is_leave: Bool, from: Int, until: Int }
 
 // The time is a moment after the hour `now`. `hours` has the start and end of each tuner's week, if
 // it has been set.
 pub data Rota {
-  entries: List<Entry> = [],
+  visits: List<Visit> = [],
   windows: List<Window> = [],
   hours: Map<Person, (Int, Int)> = Map(),
-  spells: List<Spell> = [],
+  entries: List<Entry> = [],
   corrected: Map<Contract, (Int, Int)> = Map(),
   retired: Set<Piano> = Set(),
   now: Int,
@@ -69,40 +69,40 @@ pub fn contract_at(venue: Venue, hour: Int) -> Contract? {
   )
 }
 
-pub fn Entry.venue(self) -> Venue { @piano.room.venue }
+pub fn Visit.venue(self) -> Venue { @piano.room.venue }
 
-pub fn Entry.contract(self) -> Contract? { contract_at(@venue(), @hour) }
+pub fn Visit.contract(self) -> Contract? { contract_at(@venue(), @hour) }
 
-pub fn Entry.first_minute(self) -> Int {
+pub fn Visit.first_minute(self) -> Int {
   @hour * 60 + if @is_half_past { 30 } else { 0 }
 }
 
-fn Entry.last_minute(self) -> Int { @first_minute() + @piano.minutes }
+fn Visit.last_minute(self) -> Int { @first_minute() + @piano.minutes }
 
-fn Entry.overlaps(self, other: Entry) -> Bool {
+fn Visit.overlaps(self, other: Visit) -> Bool {
   other.stage != :canceled
     and other.id != @id
     and max(@first_minute(), other.first_minute()) < min(@last_minute(), other.last_minute())
 }
 
-fn Entry.clashes_with(self, other: Entry) -> Bool {
+fn Visit.clashes_with(self, other: Visit) -> Bool {
   gap = max(@first_minute(), other.first_minute()) - min(@last_minute(), other.last_minute())
   @overlaps(other)
     or (other.stage != :canceled and other.venue() != @venue() and gap < travel_minutes)
 }
 
-fn Entry.has_its_quiet(self, windows: [Window]) -> Bool {
+fn Visit.has_its_quiet(self, windows: [Window]) -> Bool {
   not @piano.is_concert or windows.any(window => {
     window.room == @piano.room and window.from <= @hour and @last_minute() <= window.until * 60
   })
 }
 
-pub fn Person.sees(self, entry: Entry) -> Bool {
-  self == :dispatcher or @manages == some(entry.venue()) or entry.tuner == some(self)
+pub fn Person.sees(self, visit: Visit) -> Bool {
+  self == :dispatcher or @manages == some(visit.venue()) or visit.tuner == some(self)
 }
 
-fn Rota.draws(self, contract: Contract) -> List<Entry> {
-  @entries.filter(entry => entry.stage != :canceled and entry.contract() == some(contract))
+fn Rota.draws(self, contract: Contract) -> List<Visit> {
+  @visits.filter(visit => visit.stage != :canceled and visit.contract() == some(contract))
 }
 
 pub fn Rota.allowed(self, contract: Contract, is_concert: Bool) -> Int {
@@ -111,7 +111,7 @@ pub fn Rota.allowed(self, contract: Contract, is_concert: Bool) -> Int {
 }
 
 pub fn Rota.used(self, contract: Contract, is_concert: Bool) -> Int {
-  @draws(contract).count(entry => entry.piano.is_concert == is_concert)
+  @draws(contract).count(visit => visit.piano.is_concert == is_concert)
 }
 
 pub fn Rota.left(self, contract: Contract, is_concert: Bool) -> Int {
@@ -121,14 +121,14 @@ pub fn Rota.left(self, contract: Contract, is_concert: Bool) -> Int {
 // ## Working time
 
 fn Rota.works(self, tuner: Person, hour: Int) -> Bool {
-  spells = @spells.filter(spell => spell.tuner == tuner and spell.from <= hour < spell.until)
-  if spells.any(spell => spell.is_leave) { return false }
+  entries = @entries.filter(entry => entry.tuner == tuner and entry.from <= hour < entry.until)
+  if entries.any(entry => entry.is_leave) { return false }
   (from, until) = @hours.get(tuner) else return true
-  from <= hour < until or not spells.is_empty()
+  from <= hour < until or not entries.is_empty()
 }
 
-fn Rota.is_on_duty(self, tuner: Person, entry: Entry) -> Bool {
-  for minute in entry.first_minute()..entry.last_minute() {
+fn Rota.is_on_duty(self, tuner: Person, visit: Visit) -> Bool {
+  for minute in visit.first_minute()..visit.last_minute() {
     if not @works(tuner, minute / 60) { return false }
   }
 
@@ -137,13 +137,13 @@ fn Rota.is_on_duty(self, tuner: Person, entry: Entry) -> Bool {
 
 // Returns their ids, by start.
 pub fn Rota.release(edit self, tuner: Person) -> List<Int> {
-  ids = @entries
-    .filter(entry => entry.tuner == some(tuner) and entry.stage == :assigned)
-    .filter(entry => entry.hour > @now and not @is_on_duty(tuner, entry))
-    .sorted_by(entry => entry.hour)
-    .map(entry => entry.id)
-  for edit entry in @entries {
-    if ids.has(entry.id) { entry = Entry { ..entry, stage: :requested, tuner: none } }
+  ids = @visits
+    .filter(visit => visit.tuner == some(tuner) and visit.stage == :assigned)
+    .filter(visit => visit.hour > @now and not @is_on_duty(tuner, visit))
+    .sorted_by(visit => visit.hour)
+    .map(visit => visit.id)
+  for edit visit in @visits {
+    if ids.has(visit.id) { visit = Visit { ..visit, stage: :requested, tuner: none } }
   }
 
   ids
@@ -151,12 +151,12 @@ pub fn Rota.release(edit self, tuner: Person) -> List<Int> {
 
 // ## Moving
 
-pub fn Rota.moved(self, entry: Entry, by: Person, hour: Int) -> Entry {
-  if hour == entry.hour { return entry }
-  moved = Entry { ..entry, hour }
+pub fn Rota.moved(self, visit: Visit, by: Person, hour: Int) -> Visit {
+  if hour == visit.hour { return visit }
+  moved = Visit { ..visit, hour }
   is_kept =
-    by == :dispatcher and entry.tuner is some(tuner) and @why_not_assign(moved, tuner).is_empty()
-  if is_kept { moved } else { Entry { ..moved, stage: :requested, tuner: none } }
+    by == :dispatcher and visit.tuner is some(tuner) and @why_not_assign(moved, tuner).is_empty()
+  if is_kept { moved } else { Visit { ..moved, stage: :requested, tuner: none } }
 }
 
 // ## Refusals
@@ -166,7 +166,7 @@ fn those_that_apply(reasons: [(Str, Bool)]) -> List<Text> {
   reasons.filter(reason => reason.1).map(reason => "{reason.0}")
 }
 
-pub fn Rota.why_not_book(self, new: Entry) -> List<Text> {
+pub fn Rota.why_not_book(self, new: Visit) -> List<Text> {
   if @retired.has(new.piano) { return ["piano_retired"] }
   contract = new.contract()
   those_that_apply([
@@ -176,74 +176,74 @@ pub fn Rota.why_not_book(self, new: Entry) -> List<Text> {
     ("not_quiet", not new.has_its_quiet(@windows)),
     (
       "room_taken",
-      @entries.any(other => other.piano.room == new.piano.room and new.overlaps(other)),
+      @visits.any(other => other.piano.room == new.piano.room and new.overlaps(other)),
     ),
   ])
 }
 
 // Here only the first reason may be given.
-pub fn Rota.why_not_assign(self, entry: Entry, tuner: Person) -> List<Text> {
-  theirs = @entries.filter(other => other.tuner == some(tuner))
+pub fn Rota.why_not_assign(self, visit: Visit, tuner: Person) -> List<Text> {
+  theirs = @visits.filter(other => other.tuner == some(tuner))
   var reasons = those_that_apply([
-    ("already_{entry.stage}", entry.stage is :attended | :completed | :canceled),
-    ("off_duty", not @is_on_duty(tuner, entry)),
-    ("tuner_busy", theirs.any(other => entry.overlaps(other))),
-    ("no_travel_time", theirs.any(other => entry.clashes_with(other))),
+    ("already_{visit.stage}", visit.stage is :attended | :completed | :canceled),
+    ("off_duty", not @is_on_duty(tuner, visit)),
+    ("tuner_busy", theirs.any(other => visit.overlaps(other))),
+    ("no_travel_time", theirs.any(other => visit.clashes_with(other))),
   ])
   reasons.truncate(1)
   reasons
 }
 
-pub fn Rota.why_not_check_in(self, entry: Entry, by: Person) -> List<Text> {
-  if not by.sees(entry) { return ["404"] }
+pub fn Rota.why_not_check_in(self, visit: Visit, by: Person) -> List<Text> {
+  if not by.sees(visit) { return ["404"] }
   if not by.is_tuner { return ["403"] }
   those_that_apply([
-    ("already_{entry.stage}", entry.stage != :assigned),
-    ("not_started", entry.hour > @now),
+    ("already_{visit.stage}", visit.stage != :assigned),
+    ("not_started", visit.hour > @now),
   ])
 }
 
-pub fn why_not_record(entry: Entry, by: Person) -> List<Text> {
-  if not by.sees(entry) { return ["404"] }
+pub fn why_not_record(visit: Visit, by: Person) -> List<Text> {
+  if not by.sees(visit) { return ["404"] }
   if not by.is_tuner { return ["403"] }
   those_that_apply([
-    ("not_attended", entry.stage == :assigned),
-    ("already_canceled", entry.stage == :canceled),
+    ("not_attended", visit.stage == :assigned),
+    ("already_canceled", visit.stage == :canceled),
   ])
 }
 
-pub fn why_not_cancel(entry: Entry, by: Person) -> List<Text> {
-  if not by.sees(entry) { return ["404"] }
+pub fn why_not_cancel(visit: Visit, by: Person) -> List<Text> {
+  if not by.sees(visit) { return ["404"] }
   if by.is_tuner { return ["403"] }
   those_that_apply([
-    ("already_attended", entry.stage == :attended and by != :dispatcher),
-    ("already_{entry.stage}", entry.stage is :completed | :canceled),
+    ("already_attended", visit.stage == :attended and by != :dispatcher),
+    ("already_{visit.stage}", visit.stage is :completed | :canceled),
   ])
 }
 
-pub fn why_not_void(entry: Entry, by: Person) -> List<Text> {
+pub fn why_not_void(visit: Visit, by: Person) -> List<Text> {
   if by != :dispatcher { return ["403"] }
   those_that_apply([
-    ("not_completed", entry.stage is :requested | :assigned | :attended),
-    ("already_canceled", entry.stage == :canceled),
+    ("not_completed", visit.stage is :requested | :assigned | :attended),
+    ("already_canceled", visit.stage == :canceled),
   ])
 }
 
-pub fn Rota.why_not_move(self, entry: Entry, by: Person, hour: Int) -> List<Text> {
-  if not by.sees(entry) { return ["404"] }
+pub fn Rota.why_not_move(self, visit: Visit, by: Person, hour: Int) -> List<Text> {
+  if not by.sees(visit) { return ["404"] }
   if by.is_tuner { return ["403"] }
-  if entry.stage is :attended | :completed | :canceled { return ["already_{entry.stage}"] }
-  if hour == entry.hour { return [] }
-  without_it = Rota { ..self, entries: @entries.filter(other => other.id != entry.id) }
-  without_it.why_not_book(Entry { ..entry, hour })
+  if visit.stage is :attended | :completed | :canceled { return ["already_{visit.stage}"] }
+  if hour == visit.hour { return [] }
+  without_it = Rota { ..self, visits: @visits.filter(other => other.id != visit.id) }
+  without_it.why_not_book(Visit { ..visit, hour })
 }
 
 pub fn Rota.why_not_withdraw(self, window: Window, by: Person) -> List<Text> {
   venue = by.manages else return ["403"]
   if venue != window.room.venue { return ["404"] }
   others = @windows.filter(other => other.id != window.id)
-  pending = @entries.filter(entry => entry.stage is not :completed | :canceled)
-  those_that_apply([("window_needed", pending.any(entry => not entry.has_its_quiet(others)))])
+  pending = @visits.filter(visit => visit.stage is not :completed | :canceled)
+  those_that_apply([("window_needed", pending.any(visit => not visit.has_its_quiet(others)))])
 }
 
 pub fn Rota.why_not_correct(self, contract: Contract, ordinary: Int, concert: Int) -> List<Text> {
@@ -253,27 +253,27 @@ pub fn Rota.why_not_correct(self, contract: Contract, ordinary: Int, concert: In
 }
 
 pub fn Rota.why_not_retire(self, piano: Piano) -> List<Text> {
-  pending = @entries.filter(entry => entry.stage is :requested | :assigned | :attended)
-  those_that_apply([("has_visits", pending.any(entry => entry.piano == piano))])
+  pending = @visits.filter(visit => visit.stage is :requested | :assigned | :attended)
+  those_that_apply([("has_visits", pending.any(visit => visit.piano == piano))])
 }
 
 // ## Who and what is free
 
-pub fn Rota.free_tuners(self, entry: Entry) -> List<Person> {
-  Person.all.filter(person => person.is_tuner and @why_not_assign(entry, person).is_empty())
+pub fn Rota.free_tuners(self, visit: Visit) -> List<Person> {
+  Person.all.filter(person => person.is_tuner and @why_not_assign(visit, person).is_empty())
 }
 
 // The visits that could be booked on days 0 and 1.
-pub fn Rota.bookable(self, piano: Piano) -> List<Entry> {
+pub fn Rota.bookable(self, piano: Piano) -> List<Visit> {
   List
-    .filled_by(96, i => Entry { id: 0, piano, hour: i / 2, is_half_past: i % 2 == 1 })
+    .filled_by(96, i => Visit { id: 0, piano, hour: i / 2, is_half_past: i % 2 == 1 })
     .filter(new => @why_not_book(new).is_empty())
 }
 
-pub fn Rota.free_times(self, piano: Piano) -> List<Entry> {
+pub fn Rota.free_times(self, piano: Piano) -> List<Visit> {
   @bookable(piano).filter(new => {
     @free_tuners(new).size
-      > @entries.count(other => other.stage == :requested and new.clashes_with(other))
+      > @visits.count(other => other.stage == :requested and new.clashes_with(other))
   })
 }
 
@@ -283,17 +283,17 @@ pub fn Rota.untuned(self, contract: Contract) -> List<Piano> {
   Piano.all.filter(piano => {
     piano.room.venue == contract.venue
       and not @retired.has(piano)
-      and not @draws(contract).any(entry => entry.piano == piano and entry.stage == :completed)
+      and not @draws(contract).any(visit => visit.piano == piano and visit.stage == :completed)
   })
 }
 
 pub fn Rota.is_booked(self, contract: Contract, piano: Piano) -> Bool {
-  @draws(contract).any(entry => entry.piano == piano)
+  @draws(contract).any(visit => visit.piano == piano)
 }
 
 pub fn Rota.is_overdue(self, contract: Contract, piano: Piano) -> Bool {
-  @draws(contract).any(entry => {
-    entry.piano == piano and entry.stage != :completed and entry.last_minute() <= @now * 60
+  @draws(contract).any(visit => {
+    visit.piano == piano and visit.stage != :completed and visit.last_minute() <= @now * 60
   })
 }
 
