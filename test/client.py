@@ -1,13 +1,17 @@
 """Calls to the built program, which the scripts in this folder share."""
 import json
 import os
+import subprocess
 import time
 import urllib.error
 import urllib.request
+from contextlib import contextmanager
 from datetime import datetime, timedelta, timezone
+from pathlib import Path
 
 DISPATCHER = "the-dispatcher-token-for-this-script"
 PORTS = [int(os.environ["PORT"]), int(os.environ["PORT"]) + 1]
+README = (Path(__file__).parent.parent / "README.md").read_text()
 TOMORROW = datetime.now(timezone.utc) + timedelta(days=1)
 opener = urllib.request.build_opener(urllib.request.ProxyHandler({}))
 
@@ -98,3 +102,14 @@ def wait_until_serving(copy):
             pass
         time.sleep(0.1)
     raise AssertionError("the server didn't start")
+
+
+@contextmanager
+def serving():
+    server = subprocess.Popen([os.environ["PROGRAM"]], env={**os.environ, "DISPATCHER_TOKEN": DISPATCHER})
+    try:
+        wait_until_serving(0)
+        yield
+    finally:
+        server.terminate()
+        server.wait()

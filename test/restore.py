@@ -2,24 +2,10 @@
 """Backs up the built program's database and restores it, by the commands in README.md."""
 import os
 import subprocess
-from contextlib import contextmanager
 from pathlib import Path
 
-from client import DISPATCHER, TOMORROW
-from client import add, add_piano, add_user, book, call, every_page, open_venue, wait_until_serving
-
-README = (Path(__file__).parent.parent / "README.md").read_text()
-
-
-@contextmanager
-def serving():
-    server = subprocess.Popen([os.environ["PROGRAM"]], env={**os.environ, "DISPATCHER_TOKEN": DISPATCHER})
-    try:
-        wait_until_serving(0)
-        yield
-    finally:
-        server.terminate()
-        server.wait()
+from client import DISPATCHER, README, TOMORROW
+from client import add, add_piano, add_user, book, call, every_page, open_venue, serving
 
 
 def follow_readme(heading):
