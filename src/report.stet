@@ -73,7 +73,10 @@ fn list_untuned(dispatcher: Dispatcher, edit tx: Tx, paging: Paging) -> Page<Unt
 
 fn untuned_pianos(dispatcher: Dispatcher, today: Date, now: Moment) -> sql.Rows<UntunedPiano> {
   visits = access.all_visits(dispatcher)
-  booked = statuses.still_to_do(visits)
+
+  // These would include completed visits, but a piano that has one is left out below. So they give
+  // the same flags as `still_to_do` would, and are a little quicker to find.
+  booked = statuses.standing(visits)
   overdue = booked.where("ends_at <= {now}")
 
   // The visit is for this piano, under the current contract.
